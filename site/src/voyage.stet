@@ -1,0 +1,95 @@
+// One attempt at a canal: the words played so far, and the water that's left.
+import ./canal { Canal, Place, river, summit }
+import ./word { Water, Word, water_between }
+
+// A word, the water that it drew, and where the barge stopped afterward.
+pub data Move { word: Word, water: Water, barge: Place }
+
+pub type Refusal = arrived | unlisted | unchanged | too_thirsty
+
+pub type Voyage {
+  pub readonly canal: Canal,
+  pub readonly reservoir: Size,
+  pub readonly moves: List<Move>,
+}
+  claim every i in 0..@moves.size { follows(@canal, state_after(@canal, @moves, i), @moves[i]) }
+  claim @moves.sum(move => Int(move.water)) <= @reservoir
+
+// A move draws exactly the steps that it raises, and the barge goes as far as its gates allow.
+pub spec fn follows(canal: Canal, before: Move, move: Move) -> Bool {
+  move.water == water_between(before.word, move.word)
+    and move.barge == canal.reach(move.word, before.barge)
+}
+
+// How things stand after the first `count` moves.
+pub fn state_after(canal: Canal, moves: [Move], count: Size) -> Move {
+  require count <= moves.size
+
+  if count == 0 {
+    Move { word: canal.first_word, water: 0, barge: river }
+  } else {
+    moves[count - 1]
+  }
+}
+
+pub fn Voyage.new(canal: Canal, reservoir: Size) -> Voyage {
+  Voyage { canal, reservoir, moves: [] }
+}
+
+pub fn Voyage.word(self) -> Word { state_after(@canal, @moves, @moves.size).word }
+
+pub fn Voyage.barge(self) -> Place { state_after(@canal, @moves, @moves.size).barge }
+
+pub fn Voyage.has_arrived(self) -> Bool { @barge() == summit }
+
+pub fn Voyage.spent(self) -> Int { @moves.sum(move => Int(move.water)) }
+
+pub fn Voyage.water_left(self) -> Int {
+  claim 0 <= result <= @reservoir
+
+  @reservoir - @spent()
+}
+
+// What a word would do, whether or not it may be played.
+pub fn Voyage.preview(self, word: Word) -> Move {
+  Move { word, water: water_between(@word(), word), barge: @canal.reach(word, @barge()) }
+}
+
+pub fn Voyage.refusal(self, word: Word, listed: [Word]) -> Refusal? {
+  if @has_arrived() { return :arrived }
+  if not listed.has(word) { return :unlisted }
+  if word == @word() { return :unchanged }
+  if @preview(word).water > @water_left() { return :too_thirsty }
+  none
+}
+
+pub fn Voyage.play(edit self, word: Word, listed: [Word]) {
+  spec before = old self
+  spec cost = water_between(before.word(), word)
+  claim succeeds
+    == (listed.has(word)
+      and word != before.word()
+      and cost <= before.water_left()
+      and not before.has_arrived())
+  claim if fails { identical(self, before) }
+  claim if succeeds {
+    @word() == word and @water_left() == before.water_left() - cost
+  }
+
+  claim @canal == before.canal and @reservoir == before.reservoir
+
+  // Whatever is played, no water comes back, and the barge never slips back or jumps a shut gate.
+  claim @water_left() <= before.water_left() and @barge() >= before.barge()
+  claim every gate in before.barge()..@barge() { @canal.difference(word, gate) <= @canal.posted }
+
+  if @refusal(word, listed) is some(reason) { fail reason }
+  @moves.push(@preview(word))
+}
+
+// Takes the last word back altogether, so the levels, the barge and the water are as they were.
+pub fn Voyage.undo(edit self) {
+  claim @moves == (old @moves)[..max((old @moves).size - 1, 0)]
+  claim @canal == old @canal and @reservoir == old @reservoir
+
+  _ = @moves.pop()
+}
