@@ -45,3 +45,6 @@ pub fn Canal.reach(self, word: Word, from: Place) -> Place {
 
   summit
 }
+
+// A barge never waits at an open gate, not even before the first move.
+pub fn Canal.first_stop(self) -> Place { @reach(@first_word, river) }

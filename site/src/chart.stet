@@ -2,8 +2,8 @@
 //
 // A word that leaves the barge where it is never helps, since no detour saves water. So a cheapest
 // route only uses words that open the gate in front of the barge, and the chart lists just those.
-import ./canal { Canal, Gate, Place, river, summit }
-import ./word { Word, water_between }
+import ./canal { Canal, Gate, Place, summit }
+import ./word { Word, no_detour_saves_water, water_between }
 
 // A word to play, with the water and the number of words that it takes to finish from there.
 pub data Leg { word: Word, water: Int, word_count: Int }
@@ -19,36 +19,47 @@ pub type Chart {
 // A gate's legs are the listed words that open it, and each knows the water that's needed after it.
 spec fn is_charted(canal: Canal, listed: [Word], openers: [List<Leg>], gate: Gate) -> Bool {
   openers[gate].size > 0
-    and (every word in listed {
-      if canal.is_open(word, gate) {
-        any leg in openers[gate] { leg.word == word }
-      }
-    })
-    and (every leg in openers[gate] {
-      listed.has(leg.word)
-        and canal.is_open(leg.word, gate)
-        and is_least(openers, canal.reach(leg.word, gate), leg.word, leg.water)
-    })
+    and has_every_opener(canal, listed, openers[gate], gate)
+    and every leg in openers[gate] { is_sound(canal, listed, openers, gate, leg) }
+}
+
+spec fn has_every_opener(canal: Canal, listed: [Word], legs: [Leg], gate: Gate) -> Bool {
+  every word in listed {
+    if canal.is_open(word, gate) {
+      any leg in legs { leg.word == word }
+    }
+  }
+}
+
+spec fn is_sound(canal: Canal, listed: [Word], openers: [List<Leg>], gate: Gate, leg: Leg) -> Bool {
+  listed.has(leg.word)
+    and canal.is_open(leg.word, gate)
+    and is_within(leg, summit - gate - 1)
+    and is_least(openers, canal.reach(leg.word, gate), leg.word, leg.water)
+}
+
+// Each word passes a gate and draws at most 125, so none of the sums here can overflow.
+spec fn is_within(leg: Leg, gate_count: Int) -> Bool {
+  0 <= leg.word_count <= gate_count and 0 <= leg.water <= 125 * leg.word_count
 }
 
 spec fn is_least(openers: [List<Leg>], barge: Place, from: Word, water: Int) -> Bool {
   if barge == summit { return water == 0 }
-  water >= 0
-    and (every leg in openers[barge] { water <= water_between(from, leg.word) + leg.water })
+  (every leg in openers[barge] { water <= water_between(from, leg.word) + leg.water })
     and (any leg in openers[barge] { water == water_between(from, leg.word) + leg.water })
 }
 
-// Picks the leg that finishes on the least water, counting the change to its word. Of those that
-// tie, it picks one with the fewest words.
+// Picks the leg that finishes on the least water, and adds to it the change to its word. Of those
+// that tie, it picks one with the fewest words.
 fn cheapest(legs: [Leg], from: Word) -> Leg {
-  require legs.size > 0
+  proved require legs.size > 0 and every leg in legs { is_within(leg, summit) }
+  claim never panics
   claim every leg in legs { result.water <= water_between(from, leg.word) + leg.water }
-  claim any leg in legs {
-    result.word == leg.word and result.water == water_between(from, leg.word) + leg.water
-  }
+  claim any leg in legs { result == by_way_of(leg, from) }
 
   var best = by_way_of(legs[0], from)
   for leg in legs {
+    // This is the survey's inner loop, so it only builds a leg when that's an improvement.
     water = water_between(from, leg.word) + leg.water
     if water < best.water or (water == best.water and leg.word_count + 1 < best.word_count) {
       best = by_way_of(leg, from)
@@ -62,21 +73,11 @@ fn by_way_of(leg: Leg, from: Word) -> Leg {
   Leg { ..leg, water: water_between(from, leg.word) + leg.water, word_count: leg.word_count + 1 }
 }
 
-// The gates above this one have to be charted already.
 fn legs_through(canal: Canal, listed: [Word], openers: [List<Leg>], gate: Gate) -> List<Leg> {
   proved require openers.size == summit
   proved require every above in gate + 1..summit { is_charted(canal, listed, openers, above) }
-  claim every word in listed {
-    if canal.is_open(word, gate) {
-      any leg in result { leg.word == word }
-    }
-  }
-
-  claim every leg in result {
-    listed.has(leg.word)
-      and canal.is_open(leg.word, gate)
-      and is_least(openers, canal.reach(leg.word, gate), leg.word, leg.water)
-  }
+  claim has_every_opener(canal, listed, result, gate)
+  claim every leg in result { is_sound(canal, listed, openers, gate, leg) }
 
   var legs = List<Leg>()
   for word in listed {
@@ -89,8 +90,11 @@ fn legs_through(canal: Canal, listed: [Word], openers: [List<Leg>], gate: Gate) 
 fn leg_from(openers: [List<Leg>], barge: Place, word: Word) -> Leg {
   proved require openers.size == summit
   proved require barge == summit or openers[barge].size > 0
-  proved require barge == summit or every leg in openers[barge] { leg.water >= 0 }
-  claim result.word == word and is_least(openers, barge, word, result.water)
+  proved require barge == summit
+    or every leg in openers[barge] { is_within(leg, summit - barge - 1) }
+  claim never panics
+  claim result.word == word and is_within(result, summit - barge)
+  claim is_least(openers, barge, word, result.water)
 
   if barge == summit { return Leg { word, water: 0, word_count: 0 } }
   Leg { ..cheapest(openers[barge], word), word }
@@ -119,15 +123,17 @@ pub fn Chart.survey(canal: Canal, listed: [Word]) -> Chart? {
 
 // The least water that takes a barge to the summit, with the chambers now at `from`.
 pub fn Chart.water_needed(self, from: Word, barge: Place) -> Int {
-  claim is_least(@openers, barge, from, result)
+  claim never panics
+  claim 0 <= result <= 125 * summit and is_least(@openers, barge, from, result)
 
   leg_from(@openers, barge, from).water
 }
 
-pub fn Chart.par(self) -> Int { @water_needed(@canal.first_word, river) }
+pub fn Chart.par(self) -> Int { @water_needed(@canal.first_word, @canal.first_stop()) }
 
 // The next word of a cheapest route. It moves the barge, and wastes nothing.
 pub fn Chart.best_word(self, from: Word, barge: Gate) -> Word {
+  claim never panics
   claim @listed.has(result) and @canal.reach(result, barge) > barge
   claim @water_needed(from, barge)
     == water_between(from, result) + @water_needed(result, @canal.reach(result, barge))
@@ -141,4 +147,11 @@ pub proof fn no_word_beats(chart: Chart, from: Word, barge: Place, word: Word) {
   require chart.listed.has(word)
   claim chart.water_needed(from, barge)
     <= water_between(from, word) + chart.water_needed(word, chart.canal.reach(word, barge))
+
+  if barge < summit and not chart.canal.is_open(word, barge) {
+    // The barge stays put, so the best word after this one could have been played at once.
+    next = cheapest(chart.openers[barge], word).word
+    no_detour_saves_water(from, word, next)
+    prove chart.canal.reach(word, barge) == barge
+  }
 }

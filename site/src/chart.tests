@@ -1,3 +1,4 @@
+import ./canal { river }
 import ./lexicon { known, words }
 
 fn chart_of(canal: Canal) -> Chart { Chart.survey(canal, words) else panic("no way through") }
@@ -40,6 +41,8 @@ fn slow_par(canal: Canal, listed: [Word]) -> Int? {
   listed.filter_map(word => least.get((word, 6))).min()
 }
 
-test "the chart agrees with a plain search" (canal: Canal, listed: List<Word>) {
+test "the chart agrees with a plain search" (canal: Canal, others: List<Word>) {
+  // The first word is always a listed one, and the plain search has to play it to use its gates.
+  listed = [canal.first_word] + others
   expect Chart.survey(canal, listed).map(chart => chart.par()) == slow_par(canal, listed)
 }

@@ -1,5 +1,5 @@
 // One attempt at a canal: the words played so far, and the water that's left.
-import ./canal { Canal, Place, river, summit }
+import ./canal { Canal, Place, summit }
 import ./word { Water, Word, water_between }
 
 // A word, the water that it drew, and where the barge stopped afterward.
@@ -26,7 +26,7 @@ pub fn state_after(canal: Canal, moves: [Move], count: Size) -> Move {
   require count <= moves.size
 
   if count == 0 {
-    Move { word: canal.first_word, water: 0, barge: river }
+    Move { word: canal.first_word, water: 0, barge: canal.first_stop() }
   } else {
     moves[count - 1]
   }
@@ -38,7 +38,11 @@ pub fn Voyage.new(canal: Canal, reservoir: Size) -> Voyage {
 
 pub fn Voyage.word(self) -> Word { state_after(@canal, @moves, @moves.size).word }
 
-pub fn Voyage.barge(self) -> Place { state_after(@canal, @moves, @moves.size).barge }
+pub fn Voyage.barge(self) -> Place {
+  claim result == summit or not @canal.is_open(@word(), result)
+
+  state_after(@canal, @moves, @moves.size).barge
+}
 
 pub fn Voyage.has_arrived(self) -> Bool { @barge() == summit }
 

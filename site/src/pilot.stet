@@ -1,0 +1,92 @@
+// Ties the chart to real voyages: sizing the reservoir, sailing the cheapest route, and telling
+// when a voyage can no longer be finished.
+import ./canal { summit }
+import ./chart { Chart, no_word_beats }
+import ./voyage { Voyage, state_after }
+import ./word { water_between }
+
+// The reservoir holds the water of the cheapest route, and `spare` steps more.
+pub fn launch(chart: Chart, spare: u8) -> Voyage {
+  claim result.reservoir == chart.par() + spare
+  claim result.canal == chart.canal and result.moves.is_empty()
+
+  Voyage(chart.canal, chart.par() + spare)
+}
+
+pub fn water_to_finish(chart: Chart, voyage: Voyage) -> Int {
+  chart.water_needed(voyage.word(), voyage.barge())
+}
+
+pub fn is_stranded(chart: Chart, voyage: Voyage) -> Bool {
+  water_to_finish(chart, voyage) > voyage.water_left()
+}
+
+// Finishes a voyage in the cheapest way. It plays by the same rules as anyone, and is never
+// refused.
+pub fn finish(chart: Chart, voyage: Voyage) -> Voyage {
+  require voyage.canal == chart.canal and not is_stranded(chart, voyage)
+  claim never panics
+  claim result.has_arrived()
+  claim result.spent() == voyage.spent() + water_to_finish(chart, voyage)
+
+  var sailed = voyage
+  while sailed.barge() < summit {
+    invariant sailed.canal == chart.canal and sailed.reservoir == voyage.reservoir
+    invariant sailed.spent() + water_to_finish(chart, sailed)
+      == voyage.spent() + water_to_finish(chart, voyage)
+    decreases summit - sailed.barge()
+
+    word = chart.best_word(sailed.word(), sailed.barge())
+    prove word != sailed.word()
+    prove water_between(sailed.word(), word) <= sailed.water_left()
+    sailed.play(word, chart.listed) catch _ { panic("the best word was refused") }
+  }
+
+  sailed
+}
+
+// Every canal can be finished from its reservoir, on exactly the water that the page calls par.
+pub fn cheapest_voyage(chart: Chart) -> Voyage {
+  claim never panics
+  claim result.has_arrived() and result.spent() == chart.par()
+
+  finish(chart, launch(chart, 0))
+}
+
+// From any point in a voyage that arrived, the rest of it drew at least what the chart said.
+proof fn rest_is_no_cheaper(chart: Chart, voyage: Voyage, played: Size) {
+  require voyage.canal == chart.canal and voyage.has_arrived() and played <= voyage.moves.size
+  require every move in voyage.moves { chart.listed.has(move.word) }
+
+  spec then = state_after(voyage.canal, voyage.moves, played)
+  claim voyage.moves[played..].sum(move => Int(move.water))
+    >= chart.water_needed(then.word, then.barge)
+
+  decreases voyage.moves.size - played
+
+  if played < voyage.moves.size {
+    rest_is_no_cheaper(chart, voyage, played + 1)
+    no_word_beats(chart, then.word, then.barge, voyage.moves[played].word)
+  }
+}
+
+// Nobody beats par, with any number of listed words and a reservoir of any size.
+pub proof fn par_is_unbeatable(chart: Chart, voyage: Voyage) {
+  require voyage.canal == chart.canal and voyage.has_arrived()
+  require every move in voyage.moves { chart.listed.has(move.word) }
+  claim voyage.spent() >= chart.par()
+
+  rest_is_no_cheaper(chart, voyage, 0)
+}
+
+// Nobody is told that they're stranded if they could have gone on to arrive.
+pub proof fn stranded_is_final(chart: Chart, earlier: Voyage, later: Voyage) {
+  require earlier.canal == chart.canal and later.canal == chart.canal
+  require later.reservoir == earlier.reservoir and later.has_arrived()
+  require earlier.moves.size <= later.moves.size
+  require later.moves[..earlier.moves.size] == earlier.moves
+  require every move in later.moves { chart.listed.has(move.word) }
+  claim not is_stranded(chart, earlier)
+
+  rest_is_no_cheaper(chart, later, earlier.moves.size)
+}
