@@ -1,0 +1,41 @@
+// The canals that can be played.
+import ./canal { Canal }
+import ./chart { Chart }
+import ./lexicon
+import ./word { Level, level_of }
+
+// `spare` is how much more the reservoir holds than the cheapest route needs.
+pub data Puzzle { key id: Text, title: Text, canal: Canal, spare: u8 }
+
+// As the tour goes on, the gates get stricter and the spare water gets scarcer.
+table Stage    | title: Str        | river: u8 | word: Str | summit: u8 | posted: Level | spare: u8 {
+  first_lift   | "First Lift"      | 'J'       | "canal"   | 'R'        | 6             | 40
+  reed_beds    | "The Reed Beds"   | 'C'       | "reeds"   | 'X'        | 5             | 36
+  otter_holt   | "Otter Holt"      | 'G'       | "otter"   | 'Y'        | 5             | 32
+  coal_wharf   | "Coal Wharf"      | 'J'       | "wharf"   | 'T'        | 5             | 32
+  swan_reach   | "Swan Reach"      | 'H'       | "swans"   | 'X'        | 4             | 28
+  brook_end    | "Brook End"       | 'K'       | "brook"   | 'V'        | 4             | 28
+  cider_press  | "The Cider Press" | 'K'       | "cider"   | 'T'        | 3             | 24
+  sheep_wash   | "Sheepwash"       | 'L'       | "sheep"   | 'V'        | 3             | 24
+  three_mills  | "Three Mills"     | 'P'       | "mills"   | 'Y'        | 2             | 20
+  heron_stairs | "Heron Stairs"    | 'O'       | "heron"   | 'V'        | 2             | 20
+  slate_quarry | "Slate Quarry"    | 'N'       | "slate"   | 'V'        | 1             | 16
+  high_peaks   | "High Peaks"      | 'D'       | "peaks"   | 'W'        | 1             | 12
+}
+
+pub const tour: List<Puzzle> = Stage.all.map(puzzle_at)
+
+fn puzzle_at(stage: Stage) -> Puzzle {
+  canal = Canal {
+    river_level: level_of(stage.river) else panic("not a letter"),
+    first_word: lexicon.known(stage.word),
+    summit_level: level_of(stage.summit) else panic("not a letter"),
+    posted: stage.posted,
+  }
+
+  Puzzle { id: stage.name, title: stage.title, canal, spare: stage.spare }
+}
+
+pub fn Puzzle.chart(self) -> Chart {
+  Chart.survey(@canal, lexicon.words) else panic("this canal has a gate that no word opens")
+}
