@@ -9,12 +9,16 @@
   --timber: light-dark(#6b4423, #8a6038);
   --iron: light-dark(#33454a, #8fa0ab);
   --foundation: light-dark(#2f3d3c, #1d262c);
+  --panel: light-dark(#fffcf4, #1c242b);
+  --edge: light-dark(#dccfb0, #38444e);
+  --good: light-dark(#17663f, #7fdba0);
+  --bad: light-dark(#b02a21, #ff9d92);
 
   --fill-time: 800ms;
   --sail-time: 450ms;
 }
 
-body { background: var(--paper) }
+html, body { background: var(--paper) }
 
 @media (prefers-reduced-motion: reduce) {
   *, ::before, ::after { animation: none !important; transition: none !important }

@@ -1,18 +1,19 @@
-import ./atlas
-import ./pilot
+import ./entry { Entry }
+import ./game
 import ./scene { Scene }
-
-var voyage = pilot.launch(atlas.tour[0].chart(), atlas.tour[0].spare)
 
 view Page() {
   <main>
-    <h1>"Alphabet Canal Locks"</h1>
-    <Scene
-      canal={@voyage.canal}
-      word={@voyage.word()}
-      barge={@voyage.barge()}
-      water_left={@voyage.water_left()}
-      reservoir={@voyage.reservoir}
-    />
+    <header><h1>"Alphabet Canal Locks"</h1></header>
+    <section class="board" aria-label="The locks">
+      <Scene
+        canal={game.attempt.canal}
+        word={game.attempt.word()}
+        barge={game.shown_barge}
+        water_left={game.attempt.water_left()}
+        reservoir={game.attempt.reservoir}
+      />
+      <div class="controls"><Entry/></div>
+    </section>
   </main>
 }

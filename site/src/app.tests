@@ -1,4 +1,6 @@
-import test_tabs { css, open_tab }
+// The first canal runs from J to R, begins at CANAL, and posts a difference of 6.
+import test_tabs { css, open_tab, wait }
+import ./helpers { barge_is_at, draft, levels, play, remark, water_left }
 
 with test_tabs
 
@@ -8,4 +10,73 @@ test "the picture shows the first canal's levels, gates and water" {
   expect tab.texts(css(".gate text")) == ["7", "2", "13", "13", "11", "6"]
   expect tab.texts(css(".gate.open text")) == ["2", "6"]
   expect tab.texts(css(".water-left")) == ["51"]
+  expect barge_is_at(tab, 70, 330)
+  expect remark(tab) == "To open the next gate, spell a word that starts with a letter from D to P."
+}
+
+test "a word sets the levels, draws what it raises, and moves the barge" {
+  tab = open_tab("/")
+  play(tab, "field")
+  expect levels(tab) == "JFIELDR" and draft(tab) == ""
+  expect water_left(tab) == "{51 - 3 - 8 - 11}"
+  expect tab.texts(css(".gate.open text")) == ["4", "3", "4"]
+  expect barge_is_at(tab, 490, 380)
+  expect remark(tab).ends_with("whose 3rd and 4th letters are at most 6 apart.")
+}
+
+test "the barge waits for the water, and then passes one gate at a time" {
+  tab = open_tab("/")
+  tab.type("Next word", "decaf")
+  tab.click("Set levels")
+  wait(700ms)
+  expect barge_is_at(tab, 70, 330)
+  wait(200ms)
+  expect barge_is_at(tab, 210, 390)
+  wait(450ms)
+  expect barge_is_at(tab, 350, 380)
+  wait(5s)
+  expect barge_is_at(tab, 770, 370)
+  expect remark(tab).ends_with("that ends with a letter from L to X.")
+}
+
+test "a word entered while the barge is moving starts from where the last one ends" {
+  tab = open_tab("/")
+  tab.type("Next word", "field")
+  tab.click("Set levels")
+  wait(900ms)
+  play(tab, "abbey")
+  expect barge_is_at(tab, 630, 380)
+}
+
+test "a word that can't be played says why, and changes nothing" {
+  tab = open_tab("/")
+  (word, reason) = each(
+    ("dog", "A word needs five letters."),
+    ("", "A word needs five letters."),
+    ("ddddd", "DDDDD isn't in the word list."),
+    ("canal", "The chambers are already at CANAL."),
+    ("trust", "TRUST needs 67, and the reservoir has only 51."),
+  )
+
+  play(tab, word)
+  expect remark(tab) == reason and draft(tab) == word.upper_ascii()
+  expect levels(tab) == "JCANALR" and water_left(tab) == "51"
+}
+
+test "a word that leaves the gate shut is warned of, but still costs its water" {
+  tab = open_tab("/")
+  tab.type("Next word", "barge")
+  expect remark(tab) == "BARGE draws 10, and the barge's gate stays shut."
+  tab.click("Set levels")
+  wait(4s)
+  expect water_left(tab) == "41" and barge_is_at(tab, 70, 330)
+}
+
+test "the field keeps only five letters, and Escape clears it" {
+  tab = open_tab("/")
+  tab.type("Next word", " é1De-caffeinated")
+  expect draft(tab) == "DECAF" and tab.value("Next word") == "DECAF"
+  expect remark(tab) == "DECAF draws 5, and takes the barge to chamber 5."
+  tab.press_in("Next word", "escape")
+  expect draft(tab) == ""
 }

@@ -6,6 +6,14 @@ pub type Place = Int where 0 <= it <= 6
 pub const river: Place = 0
 pub const summit: Place = 6
 
+pub fn name_of(place: Place) -> Text {
+  match place {
+    0 => "the river"
+    6 => "the summit"
+    else => "chamber {place}"
+  }
+}
+
 // A gate has the number of the place below it, so a barge at place n is waiting at gate n.
 pub type Gate = Int where 0 <= it <= 5
 

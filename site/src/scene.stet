@@ -1,5 +1,5 @@
 // The picture of the flight: its water, its gates and the barge.
-import ./canal { Canal, Gate, Place, river, summit }
+import ./canal { Canal, Gate, Place, name_of, river, summit }
 import ./geometry { column, floor, gate_x, left_of, middle_of, surface_y, wall_top }
 import ./reservoir { WaterTower }
 import ./scenery
@@ -10,7 +10,7 @@ pub view Scene(canal: Canal, word: Word, barge: Place, water_left: Int, reservoi
     class="scene"
     viewBox="0 0 {geometry.width} {geometry.height}"
     role="img"
-    aria-label="The chambers are set to {word.text()}, and the barge is {whereabouts(barge)}."
+    aria-label="The chambers are set to {word.text()}, and the barge is at {name_of(barge)}."
   >
     <scenery.Landscape/>
     <WaterTower water_left={water_left} reservoir={reservoir}/>
@@ -43,14 +43,6 @@ pub view Scene(canal: Canal, word: Word, barge: Place, water_left: Int, reservoi
       />
     }
   </svg>
-}
-
-pub fn whereabouts(barge: Place) -> Text {
-  match barge {
-    0 => "on the river"
-    6 => "on the summit"
-    else => "in chamber {barge}"
-  }
 }
 
 view Banks(canal: Canal) {

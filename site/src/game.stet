@@ -1,0 +1,51 @@
+// The canal that's being played, and the word that's being typed.
+import ./atlas
+import ./canal { Place }
+import ./pilot
+import ./word { Level, Word, chamber_count, levels_in }
+
+// These match --fill-time and --sail-time in style.css.
+const fill_time = 800ms
+const sail_time = 450ms
+
+pub var puzzle = atlas.tour[0]
+pub var chart = @puzzle.chart()
+pub var attempt = pilot.launch(@chart, @puzzle.spare)
+
+pub var draft: List<Level> = []
+
+// Whether Enter was pressed on this draft, and it was turned down.
+pub var was_refused = false
+
+// A move counts at once, but the barge on the screen takes a moment to catch up with it.
+pub var shown_barge: Place = @attempt.barge()
+pub var is_filling = false
+
+pub fn set_draft(text: Str) {
+  @draft = levels_in(text)
+  @draft.truncate(chamber_count)
+  @was_refused = false
+}
+
+pub fn submit() {
+  @was_refused = true
+  typed = Word.of(@draft) else return
+  from = @attempt.barge()
+  @attempt.play(typed, @chart.listed) catch _ { return }
+  set_draft("")
+  sail(from)
+}
+
+// If the player is quicker than the barge, it skips to where their last word left it.
+action sail(from: Place) {
+  restart if running
+
+  @shown_barge = from
+  @is_filling = true
+  await sleep(fill_time)
+  @is_filling = false
+  while @shown_barge < @attempt.barge() {
+    @shown_barge += 1
+    await sleep(sail_time)
+  }
+}

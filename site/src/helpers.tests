@@ -1,0 +1,25 @@
+import test_tabs { BrowserTab, css, wait }
+
+// Enters a word, and waits for the barge to stop.
+pub fn play(tab: BrowserTab, word: Str) {
+  tab.type("Next word", word)
+  tab.press_in("Next word", "enter")
+  wait(4s)
+}
+
+pub fn levels(tab: BrowserTab) -> Text { tab.texts(css(".level")).join("") }
+
+pub fn draft(tab: BrowserTab) -> Text { tab.texts(css(".tile b")).join("") }
+
+pub fn remark(tab: BrowserTab) -> Text { tab.texts(css(".remark")).join("") }
+
+pub fn water_left(tab: BrowserTab) -> Text { tab.texts(css(".water-left")).join("") }
+
+pub fn style(tab: BrowserTab, selector: Str) -> Text {
+  tab.attribute(css(selector), "style") else ""
+}
+
+// The middle of the drawn barge's waterline. Columns are 140 wide, A is at 420, and a step is 10.
+pub fn barge_is_at(tab: BrowserTab, x: Int, y: Int) -> Bool {
+  style(tab, ".barge") == "translate: {x}px;" and style(tab, ".afloat") == "translate: 0px {y}px;"
+}
