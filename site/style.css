@@ -12,6 +12,7 @@
   --panel: light-dark(#fffcf4, #1c242b);
   --edge: light-dark(#dccfb0, #38444e);
   --good: light-dark(#17663f, #7fdba0);
+  --thirsty: light-dark(#9a5200, #ffc266);
   --bad: light-dark(#b02a21, #ff9d92);
 
   --fill-time: 800ms;

@@ -1,5 +1,6 @@
 import ./entry { Entry }
 import ./game
+import ./preview { Preview }
 import ./scene { Scene }
 
 view Page() {
@@ -12,7 +13,14 @@ view Page() {
         barge={game.shown_barge}
         water_left={game.attempt.water_left()}
         reservoir={game.attempt.reservoir}
-      />
+      >
+        <Preview
+          canal={game.attempt.canal}
+          word={game.attempt.word()}
+          barge={game.attempt.barge()}
+          sketch={game.outlook}
+        />
+      </Scene>
       <div class="controls"><Entry/></div>
     </section>
   </main>

@@ -20,7 +20,9 @@
 .tile {
   position: relative;
   display: grid;
-  place-items: center;
+  place-content: center;
+  justify-items: center;
+  gap: 2px;
   width: min(4.75rem, 84%);
   height: 3.75rem;
   border: 2px solid var(--edge);
@@ -28,13 +30,39 @@
   background: var(--paper);
 }
 
-.tile b { font: 700 2rem/1 var(--font-heading) }
+.tile b { font: 700 1.9rem/1 var(--font-heading) }
+.tile small { font-size: 0.8rem; line-height: 1; font-weight: 700; color: var(--thirsty) }
+.tile small.free { font-weight: 400; color: var(--muted-foreground) }
 .tiles:focus-within .next { border-color: var(--water); box-shadow: 0 0 0 3px #2f8fc440 }
 .refused { animation: shake 300ms }
 
 @keyframes shake { 25% { translate: -6px } 75% { translate: 6px } }
 
-.go { justify-self: start; min-height: 2.75rem }
+.gap {
+  position: absolute;
+  top: 50%;
+  translate: -50% -50%;
+  display: grid;
+  place-items: center;
+  width: 1.75rem;
+  height: 1.75rem;
+  border: 3px solid #c8372d;
+  border-radius: 50%;
+  background: #fffaf0;
+  color: #2a1a0e;
+  font-size: 0.8rem;
+  font-weight: 700;
+  line-height: 1;
+}
+
+.gap.open { border: 2px solid #1f7a4d; background: #9be3ae }
+.gap.passed { opacity: 0.3; filter: grayscale(1) }
+
+.cost { margin: 0; text-align: center; font-size: 0.8rem; color: var(--muted-foreground) }
+.cost b { display: block; font-size: 1.6rem; line-height: 1.1; color: var(--foreground) }
+.cost.over b { color: var(--bad) }
+
+.go { place-self: center stretch; margin: 0 0.7rem 0 1.5rem; min-height: 2.75rem; padding: 0 }
 
 .remark { margin: 0; min-height: 1.5em; text-align: center; font-size: 1rem; text-wrap: balance }
 .remark.good { color: var(--good) }

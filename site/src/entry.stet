@@ -1,7 +1,8 @@
 // Where the next word is spelled, with a tile under each chamber.
 import ./advice { Advice }
+import ./canal { Gate, summit }
 import ./game
-import ./word { Word, chamber_count, letter_of, spell }
+import ./word { Word, chamber_count, letter_of, spell, steps_raised }
 
 live remark = current_remark()
 
@@ -19,8 +20,14 @@ fn current_remark() -> Advice {
 
 pub view Entry() {
   <form class="entry" on.submit={game.submit()}>
+    <p class="cost" class.over={game.outlook.water > game.attempt.water_left()}>
+      "Draws " <b>"{game.outlook.water}"</b>
+    </p>
     <div class="tiles" class.refused={game.was_refused}>
       for slot in 0..chamber_count { <Tile slot={slot}/> }
+      for gate in 0..summit {
+        if game.outlook.settles(gate) { <Gap gate={gate}/> }
+      }
       <Field/>
     </div>
     <button class="primary go">"Set levels"</button>
@@ -30,8 +37,29 @@ pub view Entry() {
 
 view Tile(slot: Int) {
   <div class="tile" class.next={slot == game.draft.size} aria-hidden="true">
-    if game.draft.get(slot) is some(level) { <b>{letter_of(level)}</b> }
+    if game.draft.get(slot) is some(level) {
+      raised = steps_raised(game.attempt.word().levels[slot], level)
+      <b>{letter_of(level)}</b>
+      <small class.free={raised == 0}>
+        if raised == 0 { "free" } else { "+{raised}" }
+      </small>
+    }
   </div>
+}
+
+// The difference that the draft would leave at a gate.
+view Gap(gate: Gate) {
+  canal = game.attempt.canal
+
+  <span
+    class="gap"
+    class.open={canal.is_open(game.outlook.word, gate)}
+    class.passed={gate < game.attempt.barge()}
+    style.left="{gate * 20}%"
+    aria-hidden="true"
+  >
+    "{canal.difference(game.outlook.word, gate)}"
+  </span>
 }
 
 // The real field lies unseen over the tiles. Its caret can't be seen either, so it stays at the

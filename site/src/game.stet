@@ -2,7 +2,8 @@
 import ./atlas
 import ./canal { Place }
 import ./pilot
-import ./word { Level, Word, chamber_count, levels_in }
+import ./sketch { Draft, Sketch }
+import ./word { Word, chamber_count, levels_in }
 
 // These match --fill-time and --sail-time in style.css.
 const fill_time = 800ms
@@ -12,7 +13,8 @@ pub var puzzle = atlas.tour[0]
 pub var chart = @puzzle.chart()
 pub var attempt = pilot.launch(@chart, @puzzle.spare)
 
-pub var draft: List<Level> = []
+pub var draft: Draft = []
+pub live outlook = Sketch.of(@attempt, @draft)
 
 // Whether Enter was pressed on this draft, and it was turned down.
 pub var was_refused = false
@@ -22,8 +24,8 @@ pub var shown_barge: Place = @attempt.barge()
 pub var is_filling = false
 
 pub fn set_draft(text: Str) {
-  @draft = levels_in(text)
-  @draft.truncate(chamber_count)
+  typed = levels_in(text)
+  @draft = typed[..min(typed.size, chamber_count)]
   @was_refused = false
 }
 

@@ -5,7 +5,15 @@ import ./reservoir { WaterTower }
 import ./scenery
 import ./word { Level, Word, letter_of }
 
-pub view Scene(canal: Canal, word: Word, barge: Place, water_left: Int, reservoir: Int) {
+// The children are drawn over the water, and behind the gates.
+pub view Scene(
+  canal: Canal,
+  word: Word,
+  barge: Place,
+  water_left: Int,
+  reservoir: Int,
+  children: view(),
+) {
   <svg
     class="scene"
     viewBox="0 0 {geometry.width} {geometry.height}"
@@ -34,6 +42,7 @@ pub view Scene(canal: Canal, word: Word, barge: Place, water_left: Int, reservoi
       }
     }
     <Beds canal={canal}/>
+    children()
     <Foundation canal={canal} word={word}/>
     for gate in 0..summit {
       <LockGate

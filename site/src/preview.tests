@@ -1,0 +1,34 @@
+// The first canal runs from J to R, begins at CANAL, and posts a difference of 6.
+import test_tabs { css, open_tab }
+import ./helpers { levels, play, water_left }
+
+with test_tabs
+
+test "a draft shows its cost, its gates and where the barge would stop, and spends nothing" {
+  tab = open_tab("/")
+  tab.type("Next word", "fiel")
+  expect tab.texts(css(".tile small")) == ["+3", "+8", "free", "+11"]
+  expect tab.texts(css(".cost b")) == ["22"] and tab.count(css(".cost.over")) == 0
+  expect tab.texts(css(".gap")) == ["4", "3", "4", "7"]
+  expect tab.texts(css(".gap.open")) == ["4", "3", "4"]
+  expect tab.attribute(css(".ghost-barge"), "transform") == "translate(490 380)"
+  expect levels(tab) == "JCANALR" and water_left(tab) == "51"
+}
+
+test "the picture marks the steps that would be raised and lowered" {
+  tab = open_tab("/")
+  tab.type("Next word", "az")
+  expect tab.attribute(css(".lowered"), "y") == "400"
+    and tab.attribute(css(".lowered"), "height") == "20"
+  expect tab.attribute(css(".raised"), "y") == "170"
+    and tab.attribute(css(".raised"), "height") == "250"
+  expect tab.count(css(".ghost-barge")) == 0
+}
+
+test "gates behind the barge are faded, and a cost that's too high is marked" {
+  tab = open_tab("/")
+  play(tab, "field")
+  tab.type("Next word", "zzzzz")
+  expect tab.texts(css(".gap.passed")) == ["16", "0", "0"]
+  expect tab.texts(css(".cost.over b")) == ["{20 + 17 + 21 + 14 + 22}"]
+}
