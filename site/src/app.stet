@@ -1,10 +1,11 @@
 import ./entry { Entry }
 import ./game
+import ./keyboard { Keyboard, take_stray_key }
 import ./preview { Preview }
 import ./scene { Scene }
 
 view Page() {
-  <main>
+  <main on.keydown={take_stray_key(event)}>
     <header><h1>"Alphabet Canal Locks"</h1></header>
     <section class="board" aria-label="The locks">
       <Scene
@@ -21,7 +22,7 @@ view Page() {
           sketch={game.outlook}
         />
       </Scene>
-      <div class="controls"><Entry/></div>
+      <div class="controls"><Entry/><Keyboard/></div>
     </section>
   </main>
 }

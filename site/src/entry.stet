@@ -70,6 +70,7 @@ view Field() {
     aria-label="Next word"
     autofocus
     autocomplete="off"
+    inputmode="none"
     spellcheck="false"
     value={spell(game.draft)}
     on.input={game.set_draft(value)}

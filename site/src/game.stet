@@ -3,7 +3,7 @@ import ./atlas
 import ./canal { Place }
 import ./pilot
 import ./sketch { Draft, Sketch }
-import ./word { Word, chamber_count, levels_in }
+import ./word { Word, chamber_count, levels_in, spell }
 
 // These match --fill-time and --sail-time in style.css.
 const fill_time = 800ms
@@ -28,6 +28,10 @@ pub fn set_draft(text: Str) {
   @draft = typed[..min(typed.size, chamber_count)]
   @was_refused = false
 }
+
+pub fn add_letter(letter: Str) { set_draft(spell(@draft) + letter) }
+
+pub fn erase_letter() { set_draft(spell(@draft[..max(@draft.size - 1, 0)])) }
 
 pub fn submit() {
   @was_refused = true

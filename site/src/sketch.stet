@@ -33,3 +33,26 @@ pub proof fn sketch_is_honest(voyage: Voyage, draft: Draft, word: Word) {
   claim sketch.water <= move.water and voyage.barge() <= sketch.barge <= move.barge
   claim if draft.size == chamber_count { sketch.water == move.water and sketch.barge == move.barge }
 }
+
+// What one more letter would do. `is_listed` says whether any listed word goes on that way.
+pub data NextLetter { key level: Level, water: Int, moves_barge: Bool, is_listed: Bool }
+
+pub fn next_letters(voyage: Voyage, draft: Draft, listed: [Word]) -> List<NextLetter> {
+  require draft.size < chamber_count
+
+  var is_listed = [false; 26]
+  for word in listed {
+    if word.levels[..draft.size] == draft[..] { is_listed[word.levels[draft.size]] = true }
+  }
+
+  before = Sketch.of(voyage, draft)
+  List.filled_by(26, level => {
+    after = Sketch.of(voyage, draft + [level])
+    NextLetter {
+      level,
+      water: after.water - before.water,
+      moves_barge: after.barge > before.barge,
+      is_listed: is_listed[level],
+    }
+  })
+}

@@ -1,0 +1,60 @@
+// The alphabet as a row of keys, each marked with what it would do as the next letter.
+import icons { Icon }
+import ./game
+import ./sketch { NextLetter, next_letters }
+import ./word { chamber_count, letter_of }
+
+live is_full = game.draft.size == chamber_count
+
+live letters = if @is_full {
+  idle_letters
+} else {
+  next_letters(game.attempt, game.draft, game.chart.listed)
+}
+
+const idle_letters: List<NextLetter> =
+  List.filled_by(26, level => NextLetter { level, water: 0, moves_barge: false, is_listed: false })
+
+// A press on a key leaves the focus in the field, so that Enter still plays the word.
+pub view Keyboard() {
+  <div class="keyboard" role="group" aria-label="Letters" on.mousedown={event.prevent_default()}>
+    for letter in @letters { <Key letter={letter}/> }
+    <button class="plain key erase" aria-label="Erase a letter" on.click={game.erase_letter()}>
+      <Icon name={icons.delete}/>
+    </button>
+  </div>
+}
+
+// The keys aren't tab stops, since anyone with a Tab key has letters too.
+view Key(letter: NextLetter) {
+  name = letter_of(letter.level)
+
+  <button
+    class="plain key"
+    class.opens={letter.moves_barge}
+    class.unlisted={not letter.is_listed}
+    tabindex="-1"
+    aria-label={name}
+    on.click={game.add_letter(name)}
+  >
+    <b>{name}</b>
+    <small>
+      if letter.water > 0 { "+{letter.water}" }
+    </small>
+  </button>
+}
+
+// Lets someone go on typing after they've pressed a button, or clicked away from the field.
+pub fn take_stray_key(event: KeyEvent) {
+  if event.in_text_field or event.ctrl or event.meta or event.alt { return }
+  if event.key == "Backspace" {
+    game.erase_letter()
+  } else if event.key.size == 1 and word.level_of(event.key[0]) is not none {
+    game.add_letter(event.key)
+  } else {
+    return
+  }
+
+  event.prevent_default()
+  Window.focus("word")
+}
