@@ -19,6 +19,7 @@
   --sail-time: 450ms;
 }
 
+h2, h3 { font-family: var(--font-heading) }
 html, body { background: var(--paper) }
 
 @media (prefers-reduced-motion: reduce) {

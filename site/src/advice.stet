@@ -14,6 +14,11 @@ pub fn on_position(voyage: Voyage) -> Advice {
   Advice { tone: :plain, text: "To open the next gate, spell a word {condition(voyage)}." }
 }
 
+pub fn on_stranding(voyage: Voyage) -> Advice {
+  text = "Stranded! No route reaches the summit on the {voyage.water_left()} that's left. Undo a word, or restart."
+  Advice { tone: :bad, text }
+}
+
 fn condition(voyage: Voyage) -> Text {
   canal = voyage.canal
   match voyage.barge() {

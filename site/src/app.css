@@ -1,9 +1,22 @@
-main { max-width: 60rem; margin: 0 auto; padding: 0 1.25rem 1rem }
+/* The picture is twice as wide as it's high, so a short window gets a narrower page. */
+main {
+  display: grid;
+  grid-template:
+    "header header" auto
+    "board briefing" auto
+    "board logbook" minmax(0, 1fr) / minmax(0, 1fr) 18rem;
+  gap: 0 1.25rem;
+  max-width: clamp(64rem, 200dvh - 14rem, 100rem);
+  margin: 0 auto;
+  padding: 0 1.25rem 1rem;
+}
 
-header { display: flex; align-items: center; gap: 0.5rem; min-height: 3.75rem }
+header { grid-area: header; display: flex; align-items: center; gap: 0.5rem; min-height: 3.75rem }
 h1 { margin: 0 auto 0 0; font-size: 1.45rem }
 
 .board {
+  grid-area: board;
+  container-type: inline-size;
   overflow: hidden;
   border: 1px solid var(--edge);
   border-radius: 14px;
@@ -11,3 +24,8 @@ h1 { margin: 0 auto 0 0; font-size: 1.45rem }
 }
 
 .controls { display: grid; gap: 0.8rem; padding: 0.9rem 0 }
+
+@media (max-width: 60rem) {
+  main { grid-template: "header" "briefing" "board" "logbook" / minmax(0, 1fr); padding-inline: 0.5rem }
+  .board { margin-bottom: 0.6rem }
+}

@@ -1,28 +1,39 @@
+import ./arrival { Arrival }
+import ./effects { Confetti, Pouring }
 import ./entry { Entry }
 import ./game
 import ./keyboard { Keyboard, take_stray_key }
+import ./logbook { Briefing, Logbook }
 import ./preview { Preview }
 import ./scene { Scene }
 
 view Page() {
   <main on.keydown={take_stray_key(event)}>
     <header><h1>"Alphabet Canal Locks"</h1></header>
+    <Briefing/>
     <section class="board" aria-label="The locks">
-      <Scene
-        canal={game.attempt.canal}
-        word={game.attempt.word()}
-        barge={game.shown_barge}
-        water_left={game.attempt.water_left()}
-        reservoir={game.attempt.reservoir}
-      >
-        <Preview
-          canal={game.attempt.canal}
-          word={game.attempt.word()}
-          barge={game.attempt.barge()}
-          sketch={game.outlook}
-        />
-      </Scene>
-      <div class="controls"><Entry/><Keyboard/></div>
+      <Picture/>
+      <div class="controls">
+        if game.is_moored { <Arrival/> } else { <Entry/><Keyboard/> }
+      </div>
     </section>
+    <Logbook/>
   </main>
+}
+
+view Picture() {
+  canal = game.attempt.canal
+  word = game.attempt.word()
+
+  <Scene
+    canal={canal}
+    word={word}
+    barge={game.shown_barge}
+    water_left={game.attempt.water_left()}
+    reservoir={game.attempt.reservoir}
+  >
+    <Preview canal={canal} word={word} barge={game.attempt.barge()} sketch={game.outlook}/>
+    if game.is_filling { <Pouring voyage={game.attempt}/> }
+    if game.is_moored { <Confetti/> }
+  </Scene>
 }

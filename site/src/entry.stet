@@ -15,6 +15,7 @@ fn current_remark() -> Advice {
     return Advice { tone: :bad, text: "A word needs five letters." }
   }
 
+  if game.is_stranded { return advice.on_stranding(game.attempt) }
   advice.on_position(game.attempt)
 }
 

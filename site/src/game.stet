@@ -13,6 +13,9 @@ pub var puzzle = atlas.tour[0]
 pub var chart = @puzzle.chart()
 pub var attempt = pilot.launch(@chart, @puzzle.spare)
 
+pub live par = @chart.par()
+pub live is_stranded = pilot.is_stranded(@chart, @attempt)
+
 pub var draft: Draft = []
 pub live outlook = Sketch.of(@attempt, @draft)
 
@@ -22,9 +25,10 @@ pub var was_refused = false
 // A move counts at once, but the barge on the screen takes a moment to catch up with it.
 pub var shown_barge: Place = @attempt.barge()
 pub var is_filling = false
+pub live is_moored = @attempt.has_arrived() and not sail.running
 
 pub fn set_draft(text: Str) {
-  typed = levels_in(text)
+  typed = if @attempt.has_arrived() { [] } else { levels_in(text) }
   @draft = typed[..min(typed.size, chamber_count)]
   @was_refused = false
 }
@@ -34,12 +38,32 @@ pub fn add_letter(letter: Str) { set_draft(spell(@draft) + letter) }
 pub fn erase_letter() { set_draft(spell(@draft[..max(@draft.size - 1, 0)])) }
 
 pub fn submit() {
+  if @attempt.has_arrived() { return }
   @was_refused = true
   typed = Word.of(@draft) else return
   from = @attempt.barge()
   @attempt.play(typed, @chart.listed) catch _ { return }
   set_draft("")
   sail(from)
+}
+
+pub fn undo() {
+  @attempt.undo()
+  settle()
+}
+
+pub fn start_over() {
+  @attempt = pilot.launch(@chart, @puzzle.spare)
+  settle()
+}
+
+// Brings the screen straight to the voyage as it now stands, ready for a new word.
+fn settle() {
+  sail.stop()
+  @is_filling = false
+  @shown_barge = @attempt.barge()
+  set_draft("")
+  Window.focus("word")
 }
 
 // If the player is quicker than the barge, it skips to where their last word left it.

@@ -23,3 +23,12 @@ pub fn style(tab: BrowserTab, selector: Str) -> Text {
 pub fn barge_is_at(tab: BrowserTab, x: Int, y: Int) -> Bool {
   style(tab, ".barge") == "translate: {x}px;" and style(tab, ".afloat") == "translate: 0px {y}px;"
 }
+
+// The water that's spent, the water that's left, and par.
+pub fn figures(tab: BrowserTab) -> Text { tab.texts(css(".figures dd")).join(" ") }
+
+pub fn logged(tab: BrowserTab) -> List<Text> { tab.texts(css(".logbook .letters")) }
+
+pub fn stars(tab: BrowserTab, within: Str) -> Text {
+  tab.attribute(css("{within} .star-row"), "aria-label") else ""
+}

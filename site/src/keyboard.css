@@ -23,11 +23,11 @@
 .unlisted { opacity: 0.35 }
 .erase { grid-column: span 2; grid-template-rows: auto; font-size: 1.2rem }
 
-@media (max-width: 50rem) {
+@container (max-width: 48rem) {
   .keyboard { grid-template-columns: repeat(14, 1fr) }
 }
 
-@media (max-width: 34rem) {
+@container (max-width: 32rem) {
   .keyboard { grid-template-columns: repeat(9, 1fr); padding: 0 0.4rem }
   .erase { grid-column: auto }
 }

@@ -48,6 +48,7 @@
 .leaf { scale: 0 1; fill: light-dark(#c29a68, #63523f); stroke: light-dark(#96703f, #3a2f27); stroke-width: 1.5 }
 .leaf path { fill: none }
 .leaf.open { scale: 1 1 }
+.leaf.open.inward { scale: -1 1 }
 .shut { fill: var(--timber); stroke: #2a1a0e; stroke-width: 1.5 }
 .shut path { stroke-width: 6 }
 .open .shut { opacity: 0; scale: 0 1 }

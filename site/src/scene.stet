@@ -142,7 +142,7 @@ view Foundation(canal: Canal, word: Word) {
 // Seen from the side, a gate that has swung open lies flat against the far wall.
 view OpenLeaf(gate: Gate, is_open: Bool) {
   <g transform="translate({gate_x(gate)} {wall_top})">
-    <g class="leaf" class.open={is_open}>
+    <g class="leaf" class.open={is_open} class.inward={gate == river}>
       <rect x="-30" y="4" width="30" height={floor - wall_top}/>
       <path d="M-10 4V{floor}M-20 4V{floor}M-30 40H0L-30 140H0L-30 240H0"/>
     </g>

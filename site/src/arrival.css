@@ -1,0 +1,19 @@
+.arrival {
+  display: flex;
+  flex-wrap: wrap;
+  align-items: center;
+  justify-content: space-evenly;
+  gap: 0.8rem 2rem;
+  min-height: 9.75rem;
+  padding: 0 1rem;
+}
+
+.verdict { display: grid; gap: 0.3rem; text-align: center }
+h2, p { margin: 0 }
+h2 { font-size: 1.6rem }
+
+.award { font-size: 2.6rem; line-height: 1; animation: pop 500ms cubic-bezier(0.3, 1.6, 0.6, 1) }
+
+@keyframes pop { from { scale: 0 } }
+
+.choices { display: grid; gap: 0.45rem; width: 16rem }

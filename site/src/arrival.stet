@@ -1,0 +1,36 @@
+// What's shown in place of the keys once the barge is on the summit.
+import ./game
+import ./pilot
+import ./rating { stars_for }
+import ./route { Route }
+import ./stars { StarRow }
+
+pub view Arrival() {
+  // The cheapest route would spoil another try, so it's only shown to those who ask.
+  var shows_cheapest = false
+
+  spent = game.attempt.spent()
+
+  <div class="arrival">
+    <div class="verdict" role="status">
+      <div class="award"><StarRow count={stars_for(spent, game.par, game.puzzle.spare)}/></div>
+      <h2>
+        if spent == game.par { "A perfect passage!" } else { "You reached the summit!" }
+      </h2>
+      <p>{summary(game.attempt.moves.size, spent, game.par)}</p>
+    </div>
+    <div class="choices">
+      if @shows_cheapest {
+        <div class="cheapest"><Route voyage={pilot.cheapest_voyage(game.chart)}/></div>
+      } else {
+        <button on.click={@shows_cheapest = true}>"Show a cheapest route"</button>
+      }
+      <button on.click={game.start_over()}>"Try again"</button>
+    </div>
+  </div>
+}
+
+fn summary(word_count: Int, spent: Int, par: Int) -> Text {
+  effort = "{word_count.with_noun("word", "words")} and {spent.with_noun("step", "steps")} of water"
+  if spent == par { "{effort}. No route uses less." } else { "{effort}, {spent - par} over par." }
+}

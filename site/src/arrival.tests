@@ -1,0 +1,43 @@
+// The first canal begins at CANAL. Its par is 11, and it has 40 to spare.
+import test_tabs { css, open_tab, wait }
+import ./helpers { draft, figures, levels, play, remark, stars }
+
+with test_tabs
+
+test "a voyage on par is called perfect" {
+  tab = open_tab("/")
+  for word in ["decaf", "cabal"] { play(tab, word) }
+  expect tab.is_visible("A perfect passage!") and stars(tab, ".award") == "3 of 3 stars"
+  expect tab.is_visible("2 words and 11 steps of water. No route uses less.")
+}
+
+test "a dearer voyage gets fewer stars, and can be compared with the cheapest" {
+  tab = open_tab("/")
+  expect tab.texts(css(".targets li")) == ["up to 21", "up to 31", "up to 51"]
+  for word in ["decaf", "abbot"] { play(tab, word) }
+  expect tab.is_visible("You reached the summit!") and stars(tab, ".award") == "1 of 3 stars"
+  expect tab.is_visible("2 words and 33 steps of water, 22 over par.")
+  expect tab.texts(css(".missed")) == ["up to 21", "up to 31"]
+  expect tab.count(css(".cheapest")) == 0
+  tab.click("Show a cheapest route")
+  expect tab.texts(css(".cheapest .letters")) == ["DECAF", "CABAL"]
+  expect tab.texts(css(".cheapest .drawn")) == ["5", "6"]
+  tab.click("Try again")
+  expect levels(tab) == "JCANALR" and tab.is_focused("Next word")
+}
+
+test "the verdict waits for the barge, and nothing more can be played meanwhile" {
+  tab = open_tab("/")
+  play(tab, "decaf")
+  tab.type("Next word", "cabal")
+  tab.click("Set levels")
+  expect tab.texts(css(".pouring text")) == ["+6"]
+  tab.type("Next word", "trust")
+  tab.click("Set levels")
+  expect draft(tab) == "" and remark(tab) == "The last gate is open."
+  wait(2s)
+  expect tab.is_visible("A perfect passage!") and figures(tab) == "11 40 11"
+  expect tab.count(css(".pouring")) == 0
+  tab.click("Undo")
+  expect levels(tab) == "JDECAFR" and tab.is_focused("Next word")
+}

@@ -1,0 +1,54 @@
+// The panels beside the locks: what this canal asks for, and how the voyage is going.
+import icons { Icon }
+import ./game
+import ./rating { water_limit }
+import ./route { Route }
+import ./stars { StarRow }
+
+pub view Briefing() {
+  posted = game.attempt.canal.posted
+
+  <section class="briefing">
+    <h2>{game.puzzle.title}</h2>
+    <p class="posted">
+      <b class="sign" aria-hidden="true">"≤{posted}"</b>
+      <span>"A gate opens when the letters beside it are at most {posted} apart."</span>
+    </p>
+  </section>
+}
+
+pub view Logbook() {
+  is_fresh = game.attempt.moves.is_empty()
+
+  <section class="logbook" aria-label="Logbook">
+    <dl class="figures">
+      <div><dt>"Spent"</dt><dd>"{game.attempt.spent()}"</dd></div>
+      <div><dt>"Left"</dt><dd>"{game.attempt.water_left()}"</dd></div>
+      <div><dt>"Par"</dt><dd>"{game.par}"</dd></div>
+    </dl>
+    <ul class="targets" aria-label="Water to spend for stars">
+      for stars in reverse 1..=3 {
+        limit = water_limit(stars, game.par, game.puzzle.spare)
+        <li class.missed={game.attempt.spent() > limit}><StarRow count={stars}/>"up to {limit}"</li>
+      }
+    </ul>
+    <div class="words">
+      <h3>"Logbook"</h3>
+      if is_fresh {
+        <p class="muted">
+          "Lift the barge from the river to the summit. Raising a letter costs water, and lowering one is free."
+        </p>
+      } else {
+        <Route voyage={game.attempt}/>
+      }
+    </div>
+    <div class="actions">
+      <button disabled={is_fresh} class.primary={game.is_stranded} on.click={game.undo()}>
+        <Icon name={icons.undo_2}/>"Undo"
+      </button>
+      <button disabled={is_fresh} on.click={game.start_over()}>
+        <Icon name={icons.rotate_ccw}/>"Restart"
+      </button>
+    </div>
+  </section>
+}

@@ -1,0 +1,47 @@
+// The first canal begins at CANAL. Its par is 11, and it has 40 to spare.
+import test_tabs { css, open_tab, wait }
+import ./helpers { barge_is_at, draft, figures, levels, logged, play, remark }
+
+with test_tabs
+
+test "the logbook lists each word with its water, its raised letters and its stop" {
+  tab = open_tab("/")
+  expect tab.is_visible("A gate opens when the letters beside it are at most 6 apart.")
+  expect figures(tab) == "0 51 11" and tab.is_disabled("Undo") and tab.is_disabled("Restart")
+  play(tab, "barge")
+  play(tab, "decaf")
+  expect logged(tab) == ["BARGE", "DECAF"]
+  expect tab.texts(css(".drawn")) == ["10", "7"] and figures(tab) == "17 34 11"
+  expect tab.texts(css(".up")) == ["R", "G", "D", "E", "F"]
+  expect tab.texts(css(".stop")) == ["gate shut", "to chamber 5"]
+}
+
+test "Undo takes back one word, and Restart takes back them all" {
+  tab = open_tab("/")
+  for word in ["barge", "field", "faced"] { play(tab, word) }
+  tab.type("Next word", "ab")
+  tab.click("Undo")
+  expect logged(tab) == ["BARGE", "FIELD"] and levels(tab) == "JFIELDR" and draft(tab) == ""
+  expect figures(tab) == "27 24 11" and tab.is_focused("Next word")
+  tab.click("Restart")
+  expect logged(tab).is_empty() and levels(tab) == "JCANALR" and figures(tab) == "0 51 11"
+}
+
+test "an undo while the barge is sailing leaves it where it began" {
+  tab = open_tab("/")
+  tab.type("Next word", "decaf")
+  tab.click("Set levels")
+  wait(1500ms)
+  tab.click("Undo")
+  wait(3s)
+  expect barge_is_at(tab, 70, 330)
+}
+
+test "a player is told when the water that's left can't finish the voyage" {
+  tab = open_tab("/")
+  for word in ["decaf", "drove"] { play(tab, word) }
+  expect figures(tab) == "51 0 11"
+  expect remark(tab).starts_with("Stranded! No route reaches the summit on the 0 that's left.")
+  tab.click("Undo")
+  expect remark(tab).starts_with("To open the next gate")
+}

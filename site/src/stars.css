@@ -1,0 +1,4 @@
+.star-row { display: inline-flex; color: var(--edge) }
+.star-row span { display: flex }
+.star-row :global(svg) { width: 1em; height: 1em; fill: currentColor }
+.earned { color: #eaa416 }
