@@ -3,7 +3,7 @@
   flex-wrap: wrap;
   align-items: center;
   justify-content: space-evenly;
-  gap: 0.8rem 2rem;
+  gap: 0.8rem 1rem;
   min-height: 9.75rem;
   padding: 0 1rem;
 }
@@ -16,4 +16,7 @@ h2 { font-size: 1.6rem }
 
 @keyframes pop { from { scale: 0 } }
 
-.choices { display: grid; gap: 0.45rem; width: 16rem }
+.cheapest { width: 15.5rem }
+h3 { margin: 0 0 0.4rem; font-size: 1rem }
+
+.choices { display: grid; gap: 0.4rem; width: 12rem }

@@ -19,10 +19,14 @@ pub view Arrival() {
       </h2>
       <p>{summary(game.attempt.moves.size, spent, game.par)}</p>
     </div>
+    if @shows_cheapest {
+      <div class="cheapest">
+        <h3>"A cheapest route"</h3>
+        <Route voyage={pilot.cheapest_voyage(game.chart)}/>
+      </div>
+    }
     <div class="choices">
-      if @shows_cheapest {
-        <div class="cheapest"><Route voyage={pilot.cheapest_voyage(game.chart)}/></div>
-      } else {
+      if not @shows_cheapest {
         <button on.click={@shows_cheapest = true}>"Show a cheapest route"</button>
       }
       <button on.click={game.start_over()}>"Try again"</button>

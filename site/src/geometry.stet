@@ -5,7 +5,7 @@ import ./word { Level }
 
 pub const column = 140
 pub const width = 7 * column
-pub const height = 490
+pub const height = 496
 
 pub const pipe_y = 84
 pub const wall_top = 156

@@ -18,7 +18,8 @@
 .gauge rect { fill: light-dark(#fffaf0cc, #ffffff1a) }
 .gauge text { font-size: 11px; fill: light-dark(#5d4b33, #d8d3de) }
 
-.level { font: 700 32px var(--font-heading); fill: #fff6df }
+.place { font-size: 11px; font-weight: 400; letter-spacing: 1px; text-transform: uppercase; fill: #b4c4bf }
+.level { font: 700 30px var(--font-heading); fill: #fff6df }
 .level.fixed { fill: #a9d6ea }
 
 .pool, .afloat { transition: translate var(--fill-time) ease-in-out }

@@ -27,6 +27,7 @@ pub view Scene(
     for gate in 0..summit {
       <OpenLeaf gate={gate} is_open={canal.is_open(word, gate)}/>
     }
+    for place in 1..summit { <Gauge x={left_of(place) + 10}/> }
     <Barge place={barge} level={canal.level_at(word, barge)}/>
     for place in river..=summit {
       <Pool place={place} level={canal.level_at(word, place)}/>
@@ -72,7 +73,6 @@ view Walls() {
   </pattern>
   <rect x={column} y={wall_top} width={5 * column} height={floor - wall_top} fill="url(#bricks)"/>
   <rect class="stone" x={column - 8} y={wall_top - 6} width={5 * column + 16} height="8" rx="2"/>
-  for place in 1..summit { <Gauge x={left_of(place) + 10}/> }
 }
 
 // The letters are staggered, since they're taller than a step.
@@ -128,11 +128,14 @@ view Beds(canal: Canal) {
 view Foundation(canal: Canal, word: Word) {
   <rect class="foundation" y={floor} width={geometry.width} height={geometry.height - floor}/>
   for place in river..=summit {
+    <text class="place" x={middle_of(place)} y={floor + 43}>
+      {name_of(place).replace("the ", "")}
+    </text>
     <text
       class="level"
       class.fixed={place == river or place == summit}
       x={middle_of(place)}
-      y={floor + 26}
+      y={floor + 20}
     >
       {letter_of(canal.level_at(word, place))}
     </text>
