@@ -1,23 +1,31 @@
+import icons { Icon }
 import ./arrival { Arrival }
 import ./effects { Confetti, Pouring }
 import ./entry { Entry }
 import ./game
 import ./keyboard { Keyboard, take_stray_key }
 import ./logbook { Briefing, Logbook }
+import ./picker { Picker }
 import ./preview { Preview }
 import ./scene { Scene }
 
 view Page() {
+  var is_picking = false
+
   <main on.keydown={take_stray_key(event)}>
-    <header><h1>"Alphabet Canal Locks"</h1></header>
+    <header>
+      <h1>"Alphabet Canal Locks"</h1>
+      <button on.click={@is_picking = true}><Icon name={icons.map}/>"Canals"</button>
+    </header>
     <Briefing/>
     <section class="board" aria-label="The locks">
-      <Picture/>
+      <Picture key={game.puzzle.id}/>
       <div class="controls">
         if game.is_moored { <Arrival/> } else { <Entry/><Keyboard/> }
       </div>
     </section>
     <Logbook/>
+    if @is_picking { <Picker on.close={@is_picking = false}/> }
   </main>
 }
 

@@ -1,7 +1,6 @@
 // What's shown in place of the keys once the barge is on the summit.
 import ./game
 import ./pilot
-import ./rating { stars_for }
 import ./route { Route }
 import ./stars { StarRow }
 
@@ -13,7 +12,7 @@ pub view Arrival() {
 
   <div class="arrival">
     <div class="verdict" role="status">
-      <div class="award"><StarRow count={stars_for(spent, game.par, game.puzzle.spare)}/></div>
+      <div class="award"><StarRow count={game.stars}/></div>
       <h2>
         if spent == game.par { "A perfect passage!" } else { "You reached the summit!" }
       </h2>
@@ -26,6 +25,9 @@ pub view Arrival() {
       </div>
     }
     <div class="choices">
+      if game.puzzle.next() is some(next) {
+        <button class="primary" autofocus on.click={game.open(next)}>"Next canal"</button>
+      }
       if not @shows_cheapest {
         <button on.click={@shows_cheapest = true}>"Show a cheapest route"</button>
       }

@@ -36,6 +36,13 @@ fn puzzle_at(stage: Stage) -> Puzzle {
   Puzzle { id: stage.name, title: stage.title, canal, spare: stage.spare }
 }
 
+pub fn find(id: Str) -> Puzzle? { tour.first_where(puzzle => puzzle.id == id) }
+
+// The canal that follows this one on the tour, if there is one.
+pub fn Puzzle.next(self) -> Puzzle? {
+  tour.get((try tour.find_where(puzzle => puzzle.id == @id)) + 1)
+}
+
 pub fn Puzzle.chart(self) -> Chart {
   Chart.survey(@canal, lexicon.words) else panic("this canal has a gate that no word opens")
 }

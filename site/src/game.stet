@@ -1,19 +1,27 @@
 // The canal that's being played, and the word that's being typed.
-import ./atlas
+import storage
+import ./atlas { Puzzle }
 import ./canal { Place }
 import ./pilot
+import ./progress { Best, Progress }
+import ./rating { stars_for }
 import ./sketch { Draft, Sketch }
+import ./voyage { Voyage }
 import ./word { Word, chamber_count, levels_in, spell }
 
 // These match --fill-time and --sail-time in style.css.
 const fill_time = 800ms
 const sail_time = 450ms
 
-pub var puzzle = atlas.tour[0]
+live saved = storage.slot("alphabet-canal-locks", Progress {})
+pub live bests = @saved.value.bests
+
+pub var puzzle = atlas.find(@saved.value.current) else atlas.tour[0]
 pub var chart = @puzzle.chart()
-pub var attempt = pilot.launch(@chart, @puzzle.spare)
+pub var attempt = saved_attempt()
 
 pub live par = @chart.par()
+pub live stars = stars_for(@attempt.spent(), @par, @puzzle.spare)
 pub live is_stranded = pilot.is_stranded(@chart, @attempt)
 
 pub var draft: Draft = []
@@ -43,18 +51,49 @@ pub fn submit() {
   typed = Word.of(@draft) else return
   from = @attempt.barge()
   @attempt.play(typed, @chart.listed) catch _ { return }
+  save()
   set_draft("")
   sail(from)
 }
 
 pub fn undo() {
   @attempt.undo()
+  save()
   settle()
 }
 
 pub fn start_over() {
   @attempt = pilot.launch(@chart, @puzzle.spare)
+  save()
   settle()
+}
+
+pub fn open(chosen: Puzzle) {
+  @puzzle = chosen
+  @chart = chosen.chart()
+  @attempt = saved_attempt()
+  save()
+  settle()
+}
+
+fn saved_attempt() -> Voyage {
+  @saved.value.resume(@puzzle.id, pilot.launch(@chart, @puzzle.spare), @chart.listed)
+}
+
+fn save() {
+  id = @puzzle.id
+  words = @attempt.moves.map(move => move.word.text())
+  finished: Best? = if @attempt.has_arrived() {
+    Best { spent: @attempt.spent(), stars: @stars }
+  } else {
+    none
+  }
+
+  @saved.change(it => {
+    it.current = copy id
+    it.words[id] = copy words
+    if finished is some(best) { it.record(id, best) }
+  })
 }
 
 // Brings the screen straight to the voyage as it now stands, ready for a new word.

@@ -32,3 +32,8 @@ pub fn logged(tab: BrowserTab) -> List<Text> { tab.texts(css(".logbook .letters"
 pub fn stars(tab: BrowserTab, within: Str) -> Text {
   tab.attribute(css("{within} .star-row"), "aria-label") else ""
 }
+
+pub fn choose(tab: BrowserTab, title: Str) {
+  tab.click("Canals")
+  tab.click(title)
+}

@@ -1,0 +1,25 @@
+.picker { width: 50rem; max-width: calc(100vw - 1.5rem); background: var(--panel) }
+
+.heading { display: flex; align-items: center; gap: 0.8rem }
+h2 { margin: 0 auto 0 0 }
+.tally { margin: 0; color: var(--muted-foreground) }
+
+.canals { display: grid; grid-template-columns: repeat(auto-fill, minmax(9.25rem, 1fr)); gap: 0.6rem }
+
+.choice {
+  display: grid;
+  justify-content: stretch;
+  gap: 0.2rem;
+  padding: 0.6rem;
+  border: 1px solid var(--edge);
+  border-radius: 10px;
+  background: var(--paper);
+  text-align: left;
+}
+
+.choice:hover { border-color: var(--water) }
+.choice[aria-current="true"] { border-color: var(--water); box-shadow: 0 0 0 1px var(--water) }
+.choice > svg { width: 100%; height: auto; margin-bottom: 0.2rem; fill: var(--water) }
+.choice b { font-family: var(--font-heading) }
+.choice small { color: var(--muted-foreground) }
+.score { display: flex; align-items: center; justify-content: space-between; font-size: 1.05rem }

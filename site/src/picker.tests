@@ -1,0 +1,74 @@
+import test_tabs { css, open_tab }
+import ./helpers { choose, figures, levels, logged, play, stars }
+
+with test_tabs
+
+test "a canal is chosen from the list, and each keeps its own voyage" {
+  tab = open_tab("/")
+  play(tab, "decaf")
+  tab.click("Canals")
+  expect tab.texts(css(".terms"))[9] == "O up to V, gates ≤2"
+  tab.click("Heron Stairs")
+  expect levels(tab) == "OHERONV" and figures(tab) == "0 37 17" and tab.is_focused("Next word")
+  play(tab, "melon")
+  choose(tab, "First Lift")
+  expect logged(tab) == ["DECAF"] and figures(tab) == "5 46 11"
+}
+
+test "a reload resumes the voyage, without the words that were undone" {
+  tab = open_tab("/")
+  choose(tab, "Heron Stairs")
+  for word in ["melon", "felon", "begin"] { play(tab, word) }
+  tab.click("Undo")
+  tab.reload()
+  expect logged(tab) == ["MELON", "FELON"] and figures(tab) == "5 32 17"
+}
+
+test "only a finished voyage sets a best, and a worse one doesn't replace it" {
+  tab = open_tab("/")
+  for route in [["decaf", "abbot"], ["field", "faced", "cabal"], ["decaf", "abbot"]] {
+    for word in route { play(tab, word) }
+    tab.click("Try again")
+  }
+
+  play(tab, "decaf")
+  tab.click("Canals")
+  expect tab.texts(css(".best")) == ["best 30"] and tab.is_visible("2 of 36 stars")
+  expect stars(tab, "[aria-current=true]") == "2 of 3 stars"
+}
+
+test "the finish leads on to the next canal, until the last" {
+  tab = open_tab("/")
+  for word in ["decaf", "cabal"] { play(tab, word) }
+  tab.click("Next canal")
+  expect levels(tab) == "CREEDSX"
+  choose(tab, "High Peaks")
+  for word in ["decks", "beefs", "beers", "affix"] { play(tab, word) }
+  expect tab.is_visible("A perfect passage!") and not tab.is_visible("Next canal")
+}
+
+test "two tabs keep each other's bests" {
+  first = open_tab("/")
+  second = open_tab("/")
+  choose(second, "Otter Holt")
+  play(first, "decaf")
+  play(second, "begin")
+  play(first, "cabal")
+  play(second, "befit")
+  first.click("Canals")
+  expect first.texts(css(".best")) == ["best 11", "best 10"]
+}
+
+test "saved words that break the rules are dropped, and damaged saves start afresh" {
+  tab = open_tab("/")
+  tab.store(
+    :local,
+    "alphabet-canal-locks",
+    `{"current":"gone","words":{"first_lift":["decaf","lllll","cabal"]}}`,
+  )
+  tab.reload()
+  expect logged(tab) == ["DECAF"]
+  tab.store(:local, "alphabet-canal-locks", "not json")
+  tab.reload()
+  expect levels(tab) == "JCANALR"
+}
