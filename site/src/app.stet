@@ -1,4 +1,5 @@
 import icons { Icon }
+import widgets/toasts
 import ./arrival { Arrival }
 import ./effects { Confetti, Pouring }
 import ./entry { Entry }
@@ -26,6 +27,7 @@ view Page() {
     </section>
     <Logbook/>
     if @is_picking { <Picker on.close={@is_picking = false}/> }
+    <toasts.ToastList/>
   </main>
 }
 

@@ -1,4 +1,5 @@
 // What's shown in place of the keys once the barge is on the summit.
+import widgets/toasts
 import ./game
 import ./pilot
 import ./route { Route }
@@ -32,6 +33,7 @@ pub view Arrival() {
         <button on.click={@shows_cheapest = true}>"Show a cheapest route"</button>
       }
       <button on.click={game.start_over()}>"Try again"</button>
+      <button on.click={await copy_result()}>"Copy result"</button>
     </div>
   </div>
 }
@@ -39,4 +41,15 @@ pub view Arrival() {
 fn summary(word_count: Int, spent: Int, par: Int) -> Text {
   effort = "{word_count.with_noun("word", "words")} and {spent.with_noun("step", "steps")} of water"
   if spent == par { "{effort}. No route uses less." } else { "{effort}, {spent - par} over par." }
+}
+
+// This leaves the words out, so that it spoils nothing for whoever it's sent to.
+fn copy_result() {
+  stars = "★".repeat(game.stars) + "☆".repeat(3 - game.stars)
+  score = summary(game.attempt.moves.size, game.attempt.spent(), game.par)
+  if await Clipboard.write("Alphabet Canal Locks: {game.puzzle.title} {stars}\n{score}") {
+    toasts.show("Copied.", kind: :success)
+  } else {
+    toasts.show("This browser wouldn't copy it.", kind: :error)
+  }
 }

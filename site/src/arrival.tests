@@ -22,6 +22,9 @@ test "a dearer voyage gets fewer stars, and can be compared with the cheapest" {
   tab.click("Show a cheapest route")
   expect tab.texts(css(".cheapest .letters")) == ["DECAF", "CABAL"]
   expect tab.texts(css(".cheapest .drawn")) == ["5", "6"]
+  tab.click("Copy result")
+  expect tab.copied()
+    == "Alphabet Canal Locks: First Lift ★☆☆\n2 words and 33 steps of water, 22 over par."
   tab.click("Try again")
   expect levels(tab) == "JCANALR" and tab.is_focused("Next word")
 }

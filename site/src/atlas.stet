@@ -1,5 +1,7 @@
 // The canals that can be played.
-import ./canal { Canal }
+import random
+import time
+import ./canal { Canal, river }
 import ./chart { Chart }
 import ./lexicon
 import ./word { Level, level_of }
@@ -36,7 +38,34 @@ fn puzzle_at(stage: Stage) -> Puzzle {
   Puzzle { id: stage.name, title: stage.title, canal, spare: stage.spare }
 }
 
-pub fn find(id: Str) -> Puzzle? { tour.first_where(puzzle => puzzle.id == id) }
+// A day's id is its date.
+pub fn find(id: Str) -> Puzzle? {
+  if time.Date.parse(id) is some(day) { return daily(day) }
+  tour.first_where(puzzle => puzzle.id == id)
+}
+
+const daily_words: List<Text> = [
+  "alder", "barge", "beech", "brook", "cargo", "chalk", "cloud", "crags", "ducks", "ferry", "frost",
+  "hedge", "heron", "hills", "locks", "marsh", "moors", "otter", "ridge", "river", "ropes", "stone",
+  "trout", "water", "weirs", "wheat",
+]
+
+// Everyone gets the same canal on the same date.
+pub fn daily(day: time.Date) -> Puzzle {
+  var rng = random.new(day.day_number())
+  loop {
+    canal = Canal {
+      river_level: 3 + rng.below(12),
+      first_word: lexicon.known(daily_words[rng.below(daily_words.size)]),
+      summit_level: 18 + rng.below(8),
+      posted: 2 + rng.below(2),
+    }
+
+    if canal.first_stop() == river {
+      return Puzzle { id: "{day}", title: "Daily, {day}", canal, spare: 24 }
+    }
+  }
+}
 
 // The canal that follows this one on the tour, if there is one.
 pub fn Puzzle.next(self) -> Puzzle? {

@@ -1,5 +1,6 @@
 // The dialog in which a canal is chosen.
 import icons { Icon }
+import locale
 import widgets/dialog
 import ./atlas { Puzzle }
 import ./canal { Canal, river, summit }
@@ -8,6 +9,8 @@ import ./stars { StarRow }
 import ./word { letter_of }
 
 pub view Picker(on.close) {
+  var today = locale.local_date(Clock.now())
+
   earned = atlas.tour.sum(puzzle => stars_of(puzzle))
 
   <dialog.Dialog class="picker" aria-label="Choose a canal" on.close={on.close()}>
@@ -18,6 +21,9 @@ pub view Picker(on.close) {
         <Icon name={icons.x}/>
       </button>
     </div>
+    if @today is some(day) {
+      <div class="today"><Choice puzzle={atlas.daily(day)} on.choose={on.close()}/></div>
+    }
     <div class="canals">
       for puzzle in atlas.tour {
         <Choice puzzle={puzzle} on.choose={on.close()}/>

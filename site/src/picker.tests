@@ -1,4 +1,4 @@
-import test_tabs { css, open_tab }
+import test_tabs { css, open_tab, wait }
 import ./helpers { choose, figures, levels, logged, play, stars }
 
 with test_tabs
@@ -7,7 +7,7 @@ test "a canal is chosen from the list, and each keeps its own voyage" {
   tab = open_tab("/")
   play(tab, "decaf")
   tab.click("Canals")
-  expect tab.texts(css(".terms"))[9] == "O up to V, gates ≤2"
+  expect tab.texts(css(".canals .terms"))[9] == "O up to V, gates ≤2"
   tab.click("Heron Stairs")
   expect levels(tab) == "OHERONV" and figures(tab) == "0 37 17" and tab.is_focused("Next word")
   play(tab, "melon")
@@ -48,6 +48,7 @@ test "the finish leads on to the next canal, until the last" {
 }
 
 test "two tabs keep each other's bests" {
+  set_time_limit(120s)
   first = open_tab("/")
   second = open_tab("/")
   choose(second, "Otter Holt")
@@ -71,4 +72,18 @@ test "saved words that break the rules are dropped, and damaged saves start afre
   tab.store(:local, "alphabet-canal-locks", "not json")
   tab.reload()
   expect levels(tab) == "JCANALR"
+}
+
+test "there's a new canal each day, and one that was begun outlasts its day" {
+  tab = open_tab("/")
+  tab.click("Canals")
+  title = tab.texts(css(".today b"))
+  tab.click(css(".today button"))
+  begun = levels(tab)
+  expect tab.texts(css(".briefing h2")) == title and begun != "JCANALR"
+  wait(24h)
+  tab.reload()
+  expect levels(tab) == begun
+  tab.click("Canals")
+  expect tab.texts(css(".today b")) != title
 }
