@@ -1,7 +1,7 @@
 // What the page says about the position, and about the word that's being typed.
 import ./canal { name_of }
 import ./voyage { Refusal, Voyage }
-import ./word { Level, Word, letter_of }
+import ./word { Level, Word, letter_of, spell }
 
 pub type Tone = plain | good | bad
 pub data Advice { tone: Tone, text: Text }
@@ -17,6 +17,13 @@ pub fn on_position(voyage: Voyage) -> Advice {
 pub fn on_stranding(voyage: Voyage) -> Advice {
   text = "Stranded! No route reaches the summit on the {voyage.water_left()} that's left. Undo a word, or restart."
   Advice { tone: :bad, text }
+}
+
+pub fn on_hint(start: [Level]) -> Advice {
+  Advice {
+    tone: :plain,
+    text: "The lock-keeper would start with {spell(start)}. Ask again for another letter.",
+  }
 }
 
 fn condition(voyage: Voyage) -> Text {

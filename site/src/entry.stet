@@ -11,12 +11,12 @@ fn current_remark() -> Advice {
     return advice.on_word(game.attempt, typed, game.chart.listed)
   }
 
-  if game.was_refused {
-    return Advice { tone: :bad, text: "A word needs five letters." }
+  match game.draft_event {
+    :refused => Advice { tone: :bad, text: "A word needs five letters." }
+    :hinted => advice.on_hint(game.draft)
+    :typed if game.is_stranded => advice.on_stranding(game.attempt)
+    :typed => advice.on_position(game.attempt)
   }
-
-  if game.is_stranded { return advice.on_stranding(game.attempt) }
-  advice.on_position(game.attempt)
 }
 
 pub view Entry() {
@@ -24,7 +24,7 @@ pub view Entry() {
     <p class="cost" class.over={game.outlook.water > game.attempt.water_left()}>
       "Draws " <b>"{game.outlook.water}"</b>
     </p>
-    <div class="tiles" class.refused={game.was_refused}>
+    <div class="tiles" class.refused={game.draft_event == :refused}>
       for slot in 0..chamber_count { <Tile slot={slot}/> }
       for gate in 0..summit {
         if game.outlook.settles(gate) { <Gap gate={gate}/> }

@@ -27,8 +27,9 @@ pub live is_stranded = pilot.is_stranded(@chart, @attempt)
 pub var draft: Draft = []
 pub live outlook = Sketch.of(@attempt, @draft)
 
-// Whether Enter was pressed on this draft, and it was turned down.
-pub var was_refused = false
+// What last happened to the draft, which decides what's said about it.
+pub type DraftEvent = typed | refused | hinted
+pub var draft_event = DraftEvent.typed
 
 // A move counts at once, but the barge on the screen takes a moment to catch up with it.
 pub var shown_barge: Place = @attempt.barge()
@@ -38,7 +39,7 @@ pub live is_moored = @attempt.has_arrived() and not sail.running
 pub fn set_draft(text: Str) {
   typed = if @attempt.has_arrived() { [] } else { levels_in(text) }
   @draft = typed[..min(typed.size, chamber_count)]
-  @was_refused = false
+  @draft_event = :typed
 }
 
 pub fn add_letter(letter: Str) { set_draft(spell(@draft) + letter) }
@@ -47,13 +48,23 @@ pub fn erase_letter() { set_draft(spell(@draft[..max(@draft.size - 1, 0)])) }
 
 pub fn submit() {
   if @attempt.has_arrived() { return }
-  @was_refused = true
-  typed = Word.of(@draft) else return
   from = @attempt.barge()
-  @attempt.play(typed, @chart.listed) catch _ { return }
+  typed = Word.of(@draft) else return refuse()
+  @attempt.play(typed, @chart.listed) catch _ { return refuse() }
   save()
   set_draft("")
   sail(from)
+}
+
+fn refuse() { @draft_event = :refused }
+
+pub live can_hint = not @attempt.has_arrived() and not @is_stranded
+
+pub fn take_hint() {
+  if not @can_hint { return }
+  @draft = pilot.hint(@chart.best_word(@attempt.word(), @attempt.barge()), @draft)
+  @draft_event = :hinted
+  Window.focus("word")
 }
 
 pub fn undo() {

@@ -43,6 +43,9 @@ pub view Logbook() {
       }
     </div>
     <div class="actions">
+      <button disabled={not game.can_hint} on.click={game.take_hint()}>
+        <Icon name={icons.lightbulb}/>"Hint"
+      </button>
       <button disabled={is_fresh} class.primary={game.is_stranded} on.click={game.undo()}>
         <Icon name={icons.undo_2}/>"Undo"
       </button>

@@ -1,9 +1,10 @@
-// Ties the chart to real voyages: sizing the reservoir, sailing the cheapest route, and telling
-// when a voyage can no longer be finished.
+// Ties the chart to real voyages: sizing the reservoir, sailing the cheapest route, giving hints,
+// and telling when a voyage can no longer be finished.
 import ./canal { summit }
 import ./chart { Chart, no_word_beats }
+import ./sketch { Draft }
 import ./voyage { Voyage, state_after }
-import ./word { water_between }
+import ./word { Word, chamber_count, water_between }
 
 // The reservoir holds the water of the cheapest route, and `spare` steps more.
 pub fn launch(chart: Chart, spare: u8) -> Voyage {
@@ -89,4 +90,11 @@ pub proof fn stranded_is_final(chart: Chart, earlier: Voyage, later: Voyage) {
   claim not is_stranded(chart, earlier)
 
   rest_is_no_cheaper(chart, later, earlier.moves.size)
+}
+
+// Keeps as much of the draft as agrees with the best word, and gives away one letter more.
+pub fn hint(best: Word, draft: Draft) -> Draft {
+  var agreed = 0
+  while agreed < draft.size and draft[agreed] == best.levels[agreed] { agreed += 1 }
+  best.levels[..min(agreed + 1, chamber_count)]
 }

@@ -1,5 +1,6 @@
 import ./canal { Canal }
 import ./lexicon { known, words }
+import ./word { levels_in, spell }
 
 // The river is at O and the summit at V.
 fn heronry() -> Chart {
@@ -25,4 +26,11 @@ test "a voyage is stranded once it has wasted more than the spare water" {
   enough.play(known("needs"), words)
   short.play(known("needs"), words)
   expect not is_stranded(chart, enough) and is_stranded(chart, short)
+}
+
+test "a hint gives away one letter more than the draft has right" {
+  hints = ["", "m", "mex", "xelon", "melo", "melon"].map(
+    text => spell(hint(known("melon"), levels_in(text)))
+  )
+  expect hints == ["M", "ME", "MEL", "M", "MELON", "MELON"]
 }
