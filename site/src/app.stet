@@ -4,6 +4,7 @@ import ./arrival { Arrival }
 import ./effects { Confetti, Pouring }
 import ./entry { Entry }
 import ./game
+import ./help { Help }
 import ./keyboard { Keyboard, take_stray_key }
 import ./logbook { Briefing, Logbook }
 import ./picker { Picker }
@@ -12,11 +13,17 @@ import ./scene { Scene }
 
 view Page() {
   var is_picking = false
+  var is_helping = false
 
   <main on.keydown={take_stray_key(event)}>
     <header>
       <h1>"Alphabet Canal Locks"</h1>
-      <button on.click={@is_picking = true}><Icon name={icons.map}/>"Canals"</button>
+      <button class="ghost" aria-label="How to play" on.click={@is_helping = true}>
+        <Icon name={icons.circle_question_mark}/><span class="wide-only">"How to play"</span>
+      </button>
+      <button aria-label="Canals" on.click={@is_picking = true}>
+        <Icon name={icons.map}/><span class="wide-only">"Canals"</span>
+      </button>
     </header>
     <Briefing/>
     <section class="board" aria-label="The locks">
@@ -27,6 +34,7 @@ view Page() {
     </section>
     <Logbook/>
     if @is_picking { <Picker on.close={@is_picking = false}/> }
+    if @is_helping { <Help on.close={@is_helping = false}/> }
     <toasts.ToastList/>
   </main>
 }

@@ -80,3 +80,12 @@ test "the field keeps only five letters, and Escape clears it" {
   tab.press_in("Next word", "escape")
   expect draft(tab) == ""
 }
+
+test "the help opens and closes, and keys pressed in it don't reach the word" {
+  tab = open_tab("/")
+  tab.click("How to play")
+  expect tab.is_visible("Cast off")
+  tab.press("d")
+  tab.click("Cast off")
+  expect not tab.is_visible("Cast off") and draft(tab) == ""
+}

@@ -48,6 +48,8 @@ dd { margin: 0; font: 700 1.7rem/1.2 var(--font-heading) }
 
 /* A long log scrolls, and doesn't stretch the board beside it. */
 .words { flex: 1 1 0; min-height: 6rem; overflow-y: auto }
+.orders { display: grid; gap: 0.5rem; margin: 0; padding-left: 1.1rem }
+.orders li { margin: 0 }
 h3 { margin: 0 0 0.5rem; font-size: 1rem }
 
 .actions { display: flex; gap: 0.4rem }

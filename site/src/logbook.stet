@@ -33,12 +33,10 @@ pub view Logbook() {
       }
     </ul>
     <div class="words">
-      <h3>"Logbook"</h3>
       if is_fresh {
-        <p class="muted">
-          "Lift the barge from the river to the summit. Raising a letter costs water, and lowering one is free."
-        </p>
+        <Orders/>
       } else {
+        <h3>"Logbook"</h3>
         <Route voyage={game.attempt}/>
       }
     </div>
@@ -54,4 +52,17 @@ pub view Logbook() {
       </button>
     </div>
   </section>
+}
+
+view Orders() {
+  <h3>"Lift the barge to the summit"</h3>
+  <ul class="orders">
+    <li>
+      "Spell a five-letter word to set the water in the chambers. A is lowest, and Z is highest."
+    </li>
+    <li>
+      "Each step that you raise a letter draws 1 from the reservoir. Lowering is free, but gives nothing back."
+    </li>
+    <li>"Take as many words as you need. Par is the least water that any route uses."</li>
+  </ul>
 }

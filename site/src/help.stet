@@ -1,0 +1,35 @@
+// The rules, in the player's words.
+import widgets/dialog
+
+pub view Help(on.close) {
+  <dialog.Dialog class="help" aria-label="How to play" on.close={on.close()}>
+    <h2>"How to play"</h2>
+    <p>"Lift the barge from the river to the summit, on as little water as you can."</p>
+    <ol>
+      <li>
+        <b>"A word sets five levels. "</b>
+        "Each letter is the height of the water in one chamber, with A lowest and Z highest. "
+        "You may change as many letters as you like."
+      </li>
+      <li>
+        <b>"Close letters open a gate. "</b>
+        "Its sign shows how far apart they are, and turns green within the posted difference. "
+        "The barge sails on until it meets a shut gate, and the gates behind it no longer matter."
+      </li>
+      <li>
+        <b>"Raising costs water. "</b>
+        "From CANAL to BARGE, N rises 4 steps to R and A rises 6 to G, which draws 10. "
+        "Lowering is free, but gives nothing back."
+      </li>
+    </ol>
+    <p>
+      "Par is the water used by the cheapest route through the game's word list, "
+      "and the reservoir holds that much and some to spare."
+    </p>
+    <p>
+      "On the letter keys, green ones move the barge on, a number is what the letter costs, "
+      "and faded ones don't lead to a word."
+    </p>
+    <button class="primary" on.click={on.close()}>"Cast off"</button>
+  </dialog.Dialog>
+}
