@@ -20,6 +20,8 @@
 }
 
 h2, h3 { font-family: var(--font-heading) }
+button:not(.primary, .plain, .ghost) { background: light-dark(#eee3c8, #2c3841) }
+button:not(.primary, .plain, .ghost):enabled:hover { background: var(--edge) }
 html, body { background: var(--paper) }
 
 @media (prefers-reduced-motion: reduce) {

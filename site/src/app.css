@@ -27,5 +27,6 @@ h1 { margin: 0 auto 0 0; font-size: 1.45rem }
 
 @media (max-width: 60rem) {
   main { grid-template: "header" "briefing" "board" "logbook" / minmax(0, 1fr); padding-inline: 0.5rem }
+  h1 { font-size: clamp(1rem, 5vw, 1.45rem) }
   .board { margin-bottom: 0.6rem }
 }

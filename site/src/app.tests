@@ -89,3 +89,12 @@ test "the help opens and closes, and keys pressed in it don't reach the word" {
   tab.click("Cast off")
   expect not tab.is_visible("Cast off") and draft(tab) == ""
 }
+
+test "the page fits a phone, with the picture and the keys on one screen" {
+  tab = open_tab("/")
+  tab.resize(360, 700)
+  tab.type("Next word", "trust")
+  expect not tab.overflows_horizontally(css("html"))
+  keys = tab.bounding_box(css(".keyboard"))
+  expect keys.y + keys.height <= 700.0
+}

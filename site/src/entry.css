@@ -64,6 +64,25 @@
 
 .go { place-self: center stretch; margin: 0 0.7rem 0 1.5rem; min-height: 2.75rem; padding: 0 }
 
-.remark { margin: 0; min-height: 1.5em; text-align: center; font-size: 1rem; text-wrap: balance }
+.short { display: none }
+
+.remark { margin: 0 0.6rem; min-height: 1.5em; text-align: center; font-size: 1rem; text-wrap: balance }
 .remark.good { color: var(--good) }
 .remark.bad { color: var(--bad) }
+
+/* There's no room between the tiles, so the differences move up above them. */
+@container (max-width: 50rem) {
+  .entry { margin-top: 0.6rem }
+  .tile { height: 3.3rem }
+  .tile b { font-size: 1.5rem }
+  .gap { top: -0.45rem; width: 1.5rem; height: 1.5rem; border-width: 2px; font-size: 0.72rem }
+  .cost b { font-size: 1.3rem }
+  .go { margin: 0 0.35rem 0 0.2rem }
+  .long { display: none }
+  .short { display: inline }
+}
+
+/* Two lines are kept for the remark, so that the keys don't move under a finger. */
+@container (max-width: 40rem) {
+  .remark { display: grid; align-content: center; min-height: 2.6em; font-size: 0.9rem; line-height: 1.3 }
+}

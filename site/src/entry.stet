@@ -31,7 +31,10 @@ pub view Entry() {
       }
       <Field/>
     </div>
-    <button class="primary go">"Set levels"</button>
+    <button class="primary go" aria-label="Set levels">
+      <span class="long">"Set levels"</span>
+      <span class="short">"Go"</span>
+    </button>
   </form>
   <p class="remark {@remark.tone.name}" role="status">{@remark.text}</p>
 }

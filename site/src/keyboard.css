@@ -3,6 +3,7 @@
 .key {
   display: grid;
   grid-template-rows: 1.3rem 0.8rem;
+  gap: 0;
   place-content: center;
   justify-items: center;
   min-width: 0;

@@ -58,4 +58,8 @@ h3 { margin: 0 0 0.5rem; font-size: 1rem }
 @media (max-width: 60rem) {
   .words { flex: none; min-height: 0 }
   .actions { order: -1 }
+  .briefing { grid-template-columns: auto 1fr; align-items: center; gap: 1rem; padding-bottom: 0.6rem }
+  h2 { max-width: 8rem; font-size: 1.1rem }
+  .posted { justify-self: end; gap: 0.5rem; font-size: 0.8rem }
+  .sign { width: 2.4rem; height: 2.4rem; font-size: 1rem }
 }

@@ -19,7 +19,7 @@
 .gauge text { font-size: 11px; fill: light-dark(#5d4b33, #d8d3de) }
 
 .place { font-size: 11px; font-weight: 400; letter-spacing: 1px; text-transform: uppercase; fill: #b4c4bf }
-.level { font: 700 30px var(--font-heading); fill: #fff6df }
+.level { font: 700 28px var(--font-heading); fill: #fff6df }
 .level.fixed { fill: #a9d6ea }
 
 .pool, .afloat { transition: translate var(--fill-time) ease-in-out }
@@ -59,3 +59,10 @@
 .signal circle { fill: #fffaf0; stroke: #c8372d; stroke-width: 4 }
 .signal text { font-size: 17px; fill: #2a1a0e }
 .open .signal circle { fill: #9be3ae; stroke: #1f7a4d; stroke-width: 2 }
+
+/* On a phone the small print goes, and the signs grow. */
+@container (max-width: 36rem) {
+  .gauge, .place { display: none }
+  .signal { scale: 1.7; translate: 0 -26px }
+  .level { font-size: 44px; translate: 0 8px }
+}

@@ -126,9 +126,9 @@ view Beds(canal: Canal) {
 }
 
 view Foundation(canal: Canal, word: Word) {
-  <rect class="foundation" y={floor} width={geometry.width} height={geometry.height - floor}/>
+  <rect class="foundation" y={floor} width={geometry.width} height={geometry.height}/>
   for place in river..=summit {
-    <text class="place" x={middle_of(place)} y={floor + 43}>
+    <text class="place" x={middle_of(place)} y={floor + 45}>
       {name_of(place).replace("the ", "")}
     </text>
     <text
