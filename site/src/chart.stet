@@ -1,7 +1,9 @@
 // Finds the cheapest way to the summit from any position, by working down from the top gate.
 //
 // A word that leaves the barge where it is never helps, since no detour saves water. So a cheapest
-// route only uses words that open the gate in front of the barge, and the chart lists just those.
+// route only uses words that open the gate in front of the barge. For the same reason, most of
+// those can be left out too: if it costs nothing extra to change one into another, the other will
+// do.
 import ./canal { Canal, Gate, Place, summit }
 import ./word { Word, no_detour_saves_water, water_between }
 
@@ -16,17 +18,31 @@ pub type Chart {
   claim @openers.size == summit
   claim every gate in 0..summit { is_charted(@canal, @listed, @openers, gate) }
 
-// A gate's legs are the listed words that open it, and each knows the water that's needed after it.
+// A gate's legs are listed words that open it, and each knows the water that's needed after it.
 spec fn is_charted(canal: Canal, listed: [Word], openers: [List<Leg>], gate: Gate) -> Bool {
   openers[gate].size > 0
-    and has_every_opener(canal, listed, openers[gate], gate)
+    and covers_every_opener(canal, listed, openers, openers[gate], gate)
     and every leg in openers[gate] { is_sound(canal, listed, openers, gate, leg) }
 }
 
-spec fn has_every_opener(canal: Canal, listed: [Word], legs: [Leg], gate: Gate) -> Bool {
+// Each word that opens the gate can be changed into one of the legs at no loss.
+spec fn covers_every_opener(
+  canal: Canal,
+  listed: [Word],
+  openers: [List<Leg>],
+  legs: [Leg],
+  gate: Gate,
+) -> Bool {
   every word in listed {
     if canal.is_open(word, gate) {
-      any leg in legs { leg.word == word }
+      any leg in legs {
+        is_unbeaten(
+          openers,
+          canal.reach(word, gate),
+          word,
+          water_between(word, leg.word) + leg.water,
+        )
+      }
     }
   }
 }
@@ -43,10 +59,15 @@ spec fn is_within(leg: Leg, gate_count: Int) -> Bool {
   0 <= leg.word_count <= gate_count and 0 <= leg.water <= 125 * leg.word_count
 }
 
+spec fn is_unbeaten(openers: [List<Leg>], barge: Place, from: Word, water: Int) -> Bool {
+  if barge == summit { return water <= 0 }
+  every leg in openers[barge] { water <= water_between(from, leg.word) + leg.water }
+}
+
 spec fn is_least(openers: [List<Leg>], barge: Place, from: Word, water: Int) -> Bool {
   if barge == summit { return water == 0 }
-  (every leg in openers[barge] { water <= water_between(from, leg.word) + leg.water })
-    and (any leg in openers[barge] { water == water_between(from, leg.word) + leg.water })
+  is_unbeaten(openers, barge, from, water)
+    and any leg in openers[barge] { water == water_between(from, leg.word) + leg.water }
 }
 
 // Picks the leg that finishes on the least water, and adds to it the change to its word. Of those
@@ -76,15 +97,22 @@ fn by_way_of(leg: Leg, from: Word) -> Leg {
 fn legs_through(canal: Canal, listed: [Word], openers: [List<Leg>], gate: Gate) -> List<Leg> {
   proved require openers.size == summit
   proved require every above in gate + 1..summit { is_charted(canal, listed, openers, above) }
-  claim has_every_opener(canal, listed, result, gate)
+  claim covers_every_opener(canal, listed, openers, result, gate)
   claim every leg in result { is_sound(canal, listed, openers, gate, leg) }
 
   var legs = List<Leg>()
   for word in listed {
-    if canal.is_open(word, gate) { legs.push(leg_from(openers, canal.reach(word, gate), word)) }
+    if not canal.is_open(word, gate) { continue }
+    leg = leg_from(openers, canal.reach(word, gate), word)
+    if not legs.any(other => will_do_for(other, leg)) { legs.push(leg) }
   }
 
   legs
+}
+
+fn will_do_for(other: Leg, leg: Leg) -> Bool {
+  water = water_between(leg.word, other.word) + other.water
+  water < leg.water or (water == leg.water and other.word_count <= leg.word_count)
 }
 
 fn leg_from(openers: [List<Leg>], barge: Place, word: Word) -> Leg {
