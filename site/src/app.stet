@@ -29,7 +29,7 @@ view Page() {
     <section class="board" aria-label="The locks">
       <Picture key={game.puzzle.id}/>
       <div class="controls">
-        if game.is_moored { <Arrival/> } else { <Entry/><Keyboard/> }
+        if game.is_moored { <Arrival key={game.puzzle.id}/> } else { <Entry/><Keyboard/> }
       </div>
     </section>
     <Logbook/>

@@ -1,6 +1,6 @@
 // The first canal begins at CANAL. Its par is 11, and it has 40 to spare.
 import test_tabs { css, open_tab, wait }
-import ./helpers { draft, figures, levels, play, remark, stars }
+import ./helpers { choose, draft, figures, levels, play, remark, stars }
 
 with test_tabs
 
@@ -43,4 +43,15 @@ test "the verdict waits for the barge, and nothing more can be played meanwhile"
   expect tab.count(css(".pouring")) == 0
   tab.click("Undo")
   expect levels(tab) == "JDECAFR" and tab.is_focused("Next word")
+}
+
+test "asking for one canal's cheapest route doesn't give away another's" {
+  set_time_limit(120s)
+  tab = open_tab("/")
+  for word in ["decaf", "abbot"] { play(tab, word) }
+  choose(tab, "Otter Holt")
+  for word in ["begin", "befit"] { play(tab, word) }
+  tab.click("Show a cheapest route")
+  choose(tab, "First Lift")
+  expect tab.is_visible("You reached the summit!") and tab.count(css(".cheapest")) == 0
 }

@@ -49,6 +49,8 @@ pub fn take_stray_key(event: KeyEvent) {
   if event.in_text_field or event.ctrl or event.meta or event.alt { return }
   if event.key == "Backspace" {
     game.erase_letter()
+  } else if event.key == "Enter" and event.target_is_self {
+    game.submit()
   } else if event.key.size == 1 and word.level_of(event.key[0]) is not none {
     game.add_letter(event.key)
   } else {

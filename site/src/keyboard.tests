@@ -57,3 +57,12 @@ test "typing reaches the word from anywhere on the page, but shortcuts are left 
   tab.press("backspace")
   expect draft(tab) == ""
 }
+
+test "Enter plays the word even after a click on the picture" {
+  tab = open_tab("/")
+  tab.type("Next word", "decaf")
+  tab.click(css(".foundation"))
+  expect not tab.is_focused("Next word")
+  tab.press("enter")
+  expect levels(tab) == "JDECAFR"
+}

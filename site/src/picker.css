@@ -24,5 +24,5 @@ h2 { margin: 0 auto 0 0 }
 .choice small { color: var(--muted-foreground) }
 .score { display: flex; align-items: center; justify-content: space-between; font-size: 1.05rem }
 
-.today .choice { width: 100%; grid-template-columns: minmax(0, 11rem) 1fr; column-gap: 1rem; align-items: center }
+.today .choice { width: 100%; grid-template-columns: min(11rem, 35%) 1fr; column-gap: 1rem; align-items: center }
 .today .choice > svg { grid-row: span 3; margin: 0; fill: #eaa416 }

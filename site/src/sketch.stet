@@ -47,7 +47,7 @@ pub fn next_letters(voyage: Voyage, draft: Draft, listed: [Word]) -> List<NextLe
 
   before = Sketch.of(voyage, draft)
   List.filled_by(26, level => {
-    after = Sketch.of(voyage, draft + [level])
+    after = Sketch.of(voyage, copy draft + [level])
     NextLetter {
       level,
       water: after.water - before.water,

@@ -48,6 +48,8 @@ pub fn steps_raised(from: Level, to: Level) -> Level {
 }
 
 pub fn water_between(from: Word, to: Word) -> Water {
+  claim result == range_list(0, chamber_count).sum(i => max(to.levels[i] - from.levels[i], 0))
+
   steps_raised(from.levels[0], to.levels[0])
     + steps_raised(from.levels[1], to.levels[1])
     + steps_raised(from.levels[2], to.levels[2])
