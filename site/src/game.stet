@@ -113,7 +113,7 @@ fn settle() {
   @is_filling = false
   @shown_barge = @attempt.barge()
   set_draft("")
-  Window.focus("word")
+  if not @attempt.has_arrived() { Window.focus("word") }
 }
 
 // If the player is quicker than the barge, it skips to where their last word left it.

@@ -46,7 +46,7 @@ view Key(letter: NextLetter) {
 
 // Lets someone go on typing after they've pressed a button, or clicked away from the field.
 pub fn take_stray_key(event: KeyEvent) {
-  if event.in_text_field or event.ctrl or event.meta or event.alt { return }
+  if game.is_moored or event.in_text_field or event.ctrl or event.meta or event.alt { return }
   if event.key == "Backspace" {
     game.erase_letter()
   } else if event.key == "Enter" and event.target_is_self {

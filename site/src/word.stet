@@ -48,13 +48,16 @@ pub fn steps_raised(from: Level, to: Level) -> Level {
 }
 
 pub fn water_between(from: Word, to: Word) -> Water {
-  claim result == range_list(0, chamber_count).sum(i => max(to.levels[i] - from.levels[i], 0))
-
   steps_raised(from.levels[0], to.levels[0])
     + steps_raised(from.levels[1], to.levels[1])
     + steps_raised(from.levels[2], to.levels[2])
     + steps_raised(from.levels[3], to.levels[3])
     + steps_raised(from.levels[4], to.levels[4])
+}
+
+pub proof fn water_is_the_steps_raised(from: Word, to: Word) {
+  claim water_between(from, to)
+    == range_list(0, chamber_count).sum(i => max(to.levels[i] - from.levels[i], 0))
 }
 
 // Going by way of another word never saves water, so there's no trick of lowering and raising.
