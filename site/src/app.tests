@@ -1,6 +1,6 @@
 // The first canal runs from J to R, begins at CANAL, and posts a difference of 6.
 import test_tabs { css, open_tab, wait }
-import ./helpers { barge_is_at, draft, levels, play, remark, water_left }
+import ./helpers { barge_is_at, draft, levels, play, remark, style, surfaces, water_left }
 
 with test_tabs
 
@@ -97,4 +97,21 @@ test "the page fits a phone, with the picture and the keys on one screen" {
   expect not tab.overflows_horizontally(css("html"))
   keys = tab.bounding_box(css(".keyboard"))
   expect keys.y + keys.height <= 700.0
+}
+
+test "the water is drawn at each letter's height, and the tank drains in proportion" {
+  tab = open_tab("/")
+  play(tab, "field")
+
+  // These are J, F, I, E, L, D and R. Of the tank's 72 units, 29 parts in 51 are left.
+  expect surfaces(tab) == [330, 370, 340, 380, 310, 390, 250].map(y => "translate: 0px {y}px;")
+  expect style(tab, ".stored") == "translate: 0px 32px;"
+  expect tab.count(css(".leaf.open")) == 3 and tab.count(css(".spill")) == 3
+}
+
+test "nothing breaks under random use" {
+  set_time_limit(120s)
+  tab = open_tab("/")
+  play(tab, "decaf")
+  tab.run_random_steps(80)
 }

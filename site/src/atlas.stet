@@ -61,10 +61,17 @@ pub fn daily(day: time.Date) -> Puzzle {
       posted: 2 + rng.below(2),
     }
 
-    if canal.first_stop() == river {
+    if is_worth_playing(canal) {
       return Puzzle { id: "{day}", title: "Daily, {day}", canal, spare: 24 }
     }
   }
+}
+
+// The barge has to start behind a shut gate, and the top chamber has to need a real lift, or some
+// days could be sailed on no water at all.
+fn is_worth_playing(canal: Canal) -> Bool {
+  canal.first_stop() == river
+    and canal.summit_level - canal.posted - canal.first_word.levels[4] >= 8
 }
 
 // The canal that follows this one on the tour, if there is one.

@@ -1,3 +1,5 @@
+import ./pilot
+
 test "every canal climbs, and begins with a listed word and a shut gate" {
   for puzzle in tour {
     expect puzzle.canal.river_level < puzzle.canal.summit_level
@@ -19,6 +21,14 @@ test "any day has a canal that climbs from a shut gate, and its id finds it agai
   puzzle = daily(day)
   expect puzzle.canal.river_level < puzzle.canal.summit_level and puzzle.canal.first_stop() == river
   expect find(puzzle.id) == puzzle and puzzle.next() is none
+}
+
+test "a week of daily canals can each be sailed on par" {
+  set_time_limit(120s)
+  for day in 1..=7 {
+    chart = daily(time.Date { year: 2027, month: 1, day }).chart()
+    expect chart.par() >= 8 and pilot.cheapest_voyage(chart).spent() == chart.par()
+  }
 }
 
 // So every daily canal has a chart, whatever its river and its summit.

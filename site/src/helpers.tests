@@ -37,3 +37,8 @@ pub fn choose(tab: BrowserTab, title: Str) {
   tab.click("Canals")
   tab.click(title)
 }
+
+// The height of each drawn surface, from the river to the summit.
+pub fn surfaces(tab: BrowserTab) -> List<Text> {
+  List.filled_by(7, place => style(tab, `svg[x="` + "{place * 140}" + `"] .pool`))
+}
