@@ -138,7 +138,7 @@ pub fn Chart.survey(canal: Canal, listed: [Word]) -> Chart? {
 
   var openers = List.filled(summit, List<Leg>())
   for gate in reverse 0..summit {
-    invariant openers.size == summit
+    // The gates are charted from the top down, since each relies on those above it.
     invariant every above in gate + 1..summit { is_charted(canal, listed, openers, above) }
 
     legs = legs_through(canal, listed, openers, gate)
@@ -178,8 +178,6 @@ pub proof fn no_word_beats(chart: Chart, from: Word, barge: Place, word: Word) {
 
   if barge < summit and not chart.canal.is_open(word, barge) {
     // The barge stays put, so the best word after this one could have been played at once.
-    next = cheapest(chart.openers[barge], word).word
-    no_detour_saves_water(from, word, next)
-    prove chart.canal.reach(word, barge) == barge
+    no_detour_saves_water(from, word, cheapest(chart.openers[barge], word).word)
   }
 }

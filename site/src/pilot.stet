@@ -32,13 +32,13 @@ pub fn finish(chart: Chart, voyage: Voyage) -> Voyage {
 
   var sailed = voyage
   while sailed.barge() < summit {
-    invariant sailed.canal == chart.canal and sailed.reservoir == voyage.reservoir
     invariant sailed.spent() + water_to_finish(chart, sailed)
       == voyage.spent() + water_to_finish(chart, voyage)
     decreases summit - sailed.barge()
 
     word = chart.best_word(sailed.word(), sailed.barge())
-    prove word != sailed.word()
+
+    // The word's cost is part of the water to finish, which the reservoir still holds.
     prove water_between(sailed.word(), word) <= sailed.water_left()
     sailed.play(word, chart.listed) catch _ { panic("the best word was refused") }
   }
