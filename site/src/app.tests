@@ -44,7 +44,10 @@ test "a word entered while the barge is moving starts from where the last one en
   tab.type("Next word", "field")
   tab.click("Set levels")
   wait(900ms)
-  play(tab, "abbey")
+  tab.type("Next word", "abbey")
+  tab.click("Set levels")
+  expect barge_is_at(tab, 490, 410)
+  wait(4s)
   expect barge_is_at(tab, 630, 380)
 }
 

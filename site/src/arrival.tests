@@ -55,3 +55,13 @@ test "asking for one canal's cheapest route doesn't give away another's" {
   choose(tab, "First Lift")
   expect tab.is_visible("You reached the summit!") and tab.count(css(".cheapest")) == 0
 }
+
+test "a star isn't struck out until its limit has been passed" {
+  tab = open_tab("/")
+
+  // From CANAL, KEDGE draws 8 + 4 + 6, and then the first letter rises a step at a time.
+  for word in ["kedge", "ledge", "kedge", "ledge", "kedge", "ledge"] { play(tab, word) }
+  expect figures(tab) == "21 30 11" and tab.count(css(".missed")) == 0
+  for word in ["kedge", "ledge"] { play(tab, word) }
+  expect tab.texts(css(".missed")) == ["up to 21"]
+}

@@ -8,6 +8,12 @@ test "a canal is chosen from the list, and each keeps its own voyage" {
   play(tab, "decaf")
   tab.click("Canals")
   expect tab.texts(css(".canals .terms"))[9] == "O up to V, gates ≤2"
+  bars = List.filled_by(
+    7,
+    i => tab.attribute(css(`[aria-label="Heron Stairs"] > svg > :nth-child(` + "{i + 1})"), "y")
+      else "",
+  )
+  expect bars == ["13", "20", "23", "10", "13", "14", "6"]
   tab.click("Heron Stairs")
   expect levels(tab) == "OHERONV" and figures(tab) == "0 37 17" and tab.is_focused("Next word")
   play(tab, "melon")

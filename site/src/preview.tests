@@ -32,3 +32,24 @@ test "gates behind the barge are faded, and a cost that's too high is marked" {
   expect tab.texts(css(".gap.passed")) == ["16", "0", "0"]
   expect tab.texts(css(".cost.over b")) == ["{20 + 17 + 21 + 14 + 22}"]
 }
+
+test "a word that takes exactly what's left isn't marked as too dear" {
+  tab = open_tab("/")
+  play(tab, "decaf")
+  tab.type("Next word", "drove")
+  expect tab.texts(css(".cost b")) == ["46"] and water_left(tab) == "46"
+  expect tab.count(css(".cost.over")) == 0
+}
+
+test "each of the draft's differences stands under its own gate" {
+  tab = open_tab("/")
+  tab.type("Next word", "hello")
+
+  // J to H is 2, E to L is 7, and L to L is 0.
+  for (text, gate) in [("2", 0), ("7", 2), ("0", 3)] {
+    gap = tab.bounding_box(css(".gap", text: text))
+    sign =
+      tab.bounding_box(css(`.gate[transform^="translate(` + "{140 * (gate + 1)} " + `"] circle`))
+    expect (gap.x + gap.width / 2.0 - sign.x - sign.width / 2.0).abs() < 2.0
+  }
+}
