@@ -28,10 +28,14 @@ pub fn finish(chart: Chart, voyage: Voyage) -> Voyage {
   require voyage.canal == chart.canal and not is_stranded(chart, voyage)
   claim never panics
   claim result.has_arrived()
+    and result.canal == voyage.canal
+    and result.reservoir == voyage.reservoir
+  claim goes_on_from(result, voyage, chart.listed)
   claim result.spent() == voyage.spent() + water_to_finish(chart, voyage)
 
   var sailed = voyage
   while sailed.barge() < summit {
+    invariant goes_on_from(sailed, voyage, chart.listed)
     invariant sailed.spent() + water_to_finish(chart, sailed)
       == voyage.spent() + water_to_finish(chart, voyage)
     decreases summit - sailed.barge()
@@ -46,10 +50,18 @@ pub fn finish(chart: Chart, voyage: Voyage) -> Voyage {
   sailed
 }
 
+// The later voyage begins with the earlier one's moves, and adds only listed words.
+spec fn goes_on_from(later: Voyage, earlier: Voyage, listed: [Word]) -> Bool {
+  earlier.moves.size <= later.moves.size
+    and later.moves[..earlier.moves.size] == earlier.moves
+    and every i in earlier.moves.size..later.moves.size { listed.has(later.moves[i].word) }
+}
+
 // Every canal can be finished from its reservoir, on exactly the water that the page calls par.
 pub fn cheapest_voyage(chart: Chart) -> Voyage {
   claim never panics
   claim result.has_arrived() and result.spent() == chart.par()
+  claim result.canal == chart.canal and every move in result.moves { chart.listed.has(move.word) }
 
   finish(chart, launch(chart, 0))
 }

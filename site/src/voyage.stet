@@ -80,6 +80,7 @@ pub fn Voyage.play(edit self, word: Word, listed: [Word]) {
     @word() == word and @water_left() == before.water_left() - cost
   }
 
+  claim if succeeds { @moves == before.moves + [before.preview(word)] }
   claim @canal == before.canal and @reservoir == before.reservoir
 
   // Whatever is played, no water comes back, and the barge never slips back or jumps a shut gate.
