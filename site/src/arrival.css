@@ -8,7 +8,7 @@
   padding: 0 1rem;
 }
 
-.verdict { display: grid; gap: 0.3rem; text-align: center }
+.verdict { flex: 1 1 14rem; max-width: 24rem; display: grid; text-wrap: balance; gap: 0.3rem; text-align: center }
 h2, p { margin: 0 }
 h2 { font-size: 1.6rem }
 
@@ -19,4 +19,4 @@ h2 { font-size: 1.6rem }
 .cheapest { width: 15.5rem }
 h3 { margin: 0 0 0.4rem; font-size: 1rem }
 
-.choices { display: grid; gap: 0.4rem; width: 12rem }
+.choices { display: grid; gap: 0.4rem; width: 11.5rem }

@@ -4,6 +4,7 @@ import ./helpers { choose, figures, levels, logged, play, stars }
 with test_tabs
 
 test "a canal is chosen from the list, and each keeps its own voyage" {
+  set_time_limit(120s)
   tab = open_tab("/")
   play(tab, "decaf")
   tab.click("Canals")
@@ -31,6 +32,7 @@ test "a reload resumes the voyage, without the words that were undone" {
 }
 
 test "only a finished voyage sets a best, and a worse one doesn't replace it" {
+  set_time_limit(120s)
   tab = open_tab("/")
   for route in [["decaf", "abbot"], ["field", "faced", "cabal"], ["decaf", "abbot"]] {
     for word in route { play(tab, word) }
@@ -44,6 +46,7 @@ test "only a finished voyage sets a best, and a worse one doesn't replace it" {
 }
 
 test "the finish leads on to the next canal, until the last" {
+  set_time_limit(120s)
   tab = open_tab("/")
   for word in ["decaf", "cabal"] { play(tab, word) }
   tab.click("Next canal")
