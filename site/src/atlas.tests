@@ -1,4 +1,64 @@
+import codec
+import sha256
 import ./pilot
+import ./word { letter_of }
+
+// All that a saved voyage or best depends on, apart from the word list.
+fn terms(puzzle: Puzzle) -> Text {
+  canal = puzzle.canal
+  flight =
+    "{letter_of(canal.river_level)} {canal.first_word.text()} {letter_of(canal.summit_level)}"
+  "{puzzle.id}: {flight}, within {canal.posted}, spare {puzzle.spare}"
+}
+
+// Saved words and bests go by these ids. A canal that has to change needs a new id.
+test "each of the tour's ids keeps its canal and its spare" {
+  expect tour.map(terms) == [
+    "first_lift: J CANAL R, within 6, spare 40",
+    "reed_beds: C REEDS X, within 5, spare 36",
+    "otter_holt: G OTTER Y, within 5, spare 32",
+    "coal_wharf: J WHARF T, within 5, spare 32",
+    "swan_reach: H SWANS X, within 4, spare 28",
+    "brook_end: K BROOK V, within 4, spare 28",
+    "cider_press: K CIDER T, within 3, spare 24",
+    "sheep_wash: L SHEEP V, within 3, spare 24",
+    "three_mills: P MILLS Y, within 2, spare 20",
+    "heron_stairs: O HERON V, within 2, spare 20",
+    "slate_quarry: N SLATE V, within 1, spare 16",
+    "high_peaks: D PEAKS W, within 1, spare 12",
+  ]
+}
+
+test "the tour's ids find their canals, and each leads to the next" {
+  for i, puzzle in tour {
+    expect find(puzzle.id) == puzzle and puzzle.next() == tour.get(i + 1)
+  }
+
+  for id in ["", "gone", "First_Lift", "2027-02-30", "2027-1-8"] { expect find(id) is none }
+}
+
+fn daily_terms(id: Str) -> Text { terms(find(id) else panic("not a date")) }
+
+// These and the digest below were recorded from the first version that was published. If they fail,
+// players' saves would be resumed on other canals, so mend `daily` and leave them as they are.
+test daily_terms {
+  "0000-01-01" => "0000-01-01: N CLOUD S, within 3, spare 24"
+  "1969-12-31" => "1969-12-31: D MARSH Y, within 2, spare 24"
+  "2027-01-07" => "2027-01-07: O HEDGE W, within 2, spare 24"
+  "2027-01-08" => "2027-01-08: H MARSH U, within 3, spare 24"
+  "2028-02-29" => "2028-02-29: I BEECH X, within 3, spare 24"
+  "2038-01-20" => "2038-01-20: J MARSH U, within 2, spare 24"
+  "9999-12-31" => "9999-12-31: L CLOUD T, within 2, spare 24"
+}
+
+// A small slip, such as one changed daily word, moves only a few dates in a hundred.
+test "every date from 2026 to 2045 keeps its canal" {
+  first = time.Date { year: 2026, month: 1, day: 1 }
+  days = first.through(time.Date { year: 2045, month: 12, day: 31 })
+  listing = days.map(day => terms(daily(day))).join("\n")
+  expect codec.hex(sha256.sha256(listing))
+    == "d2897eb3bc6ad7518d5344f6f17ee11b3454d0e2a10657c6277a175c9d1d96c8"
+}
 
 test "every canal climbs, and begins with a listed word and a shut gate" {
   for puzzle in tour {
@@ -23,10 +83,13 @@ test "any day has a canal that climbs from a shut gate, and its id finds it agai
   expect find(puzzle.id) == puzzle and puzzle.next() is none
 }
 
+// These pars came from a separate search, written in Python.
 test "a week of daily canals can each be sailed on par" {
   set_time_limit(120s)
+  pars = [18, 21, 24, 17, 19, 21, 29]
   for day in 1..=7 {
     chart = daily(time.Date { year: 2027, month: 1, day }).chart()
+    expect chart.par() == pars[day - 1]
     expect chart.par() >= 8 and pilot.cheapest_voyage(chart).spent() == chart.par()
   }
 }
