@@ -2,18 +2,9 @@
 import icons { Icon }
 import ./game
 import ./sketch { NextLetter, next_letters }
-import ./word { chamber_count, letter_of }
+import ./word { letter_of }
 
-live is_full = game.draft.size == chamber_count
-
-live letters = if @is_full {
-  idle_letters
-} else {
-  next_letters(game.attempt, game.draft, game.chart.listed)
-}
-
-const idle_letters: List<NextLetter> =
-  List.filled_by(26, level => NextLetter { level, water: 0, moves_barge: false, is_listed: false })
+live letters = next_letters(game.attempt, game.draft, game.chart.listed)
 
 // A press on a key leaves the focus in the field, so that Enter still plays the word.
 pub view Keyboard() {

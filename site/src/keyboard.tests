@@ -1,6 +1,7 @@
 // The first canal runs from J to R, begins at CANAL, and posts a difference of 6.
 import test_tabs { BrowserTab, css, open_tab }
-import ./helpers { draft, levels, play }
+import ./helpers { choose, draft, levels, play }
+import ./lexicon
 
 with test_tabs
 
@@ -43,6 +44,54 @@ test "letters that lead to no listed word are faded" {
   tab = open_tab("/")
   tab.type("Next word", "deca")
   expect keys(tab, ".key:not(.unlisted)") == "FLY"
+}
+
+const alphabet = "ABCDEFGHIJKLMNOPQRSTUVWXYZ"
+
+// Heron Stairs runs from O to V, begins at HERON, and posts a difference of 2. Each row has the
+// word that's set, a draft, and the keys that should be green.
+const stairs: List<(Text, Text, Text)> = [
+  ("HERON", "", "MNOPQ"),
+  ("HERON", "M", "KLMNO"),
+  ("HERON", "L", ""),
+  ("MELON", "", ""),
+  ("MELON", "F", "DEFGH"),
+  ("MELON", "FE", "CDEFG"),
+  ("MELON", "FEL", ""),
+  ("FELON", "Z", ""),
+  ("FELON", "QZ", "XYZ"),
+  ("FELON", "BEG", "EFGHI"),
+  ("FELON", "BEGI", "GHIJK"),
+  ("BEGIN", "BEB", ""),
+  ("BEGIN", "BEBO", "MNOPQ"),
+  ("BEBOP", "ABBO", "TUVWX"),
+]
+
+test "all 26 keys are marked rightly, all the way up another canal" {
+  set_time_limit(120s)
+  tab = open_tab("/")
+  choose(tab, "Heron Stairs")
+  spellings = lexicon.words.map(word => word.text())
+  for (set, typed, green) in stairs {
+    if levels(tab) != "O{set}V" { play(tab, set) }
+    tab.type("Next word", typed)
+    expect keys(tab, ".opens") == green
+
+    rises = alphabet.bytes.map(letter => Int(letter) - Int(set[typed.size]))
+    expect tab.texts(css(".key small")) == rises.map(rise => if rise > 0 { "+{rise}" } else { "" })
+
+    dead_ends = alphabet.bytes
+      .map(letter => "{Char(letter)}")
+      .filter(letter => not spellings.any(spelling => spelling.starts_with(typed + letter)))
+    expect keys(tab, ".unlisted") == dead_ends.join("")
+  }
+}
+
+test "once the word is full, every key is faded, and none is green or has a cost" {
+  tab = open_tab("/")
+  tab.type("Next word", "decaf")
+  expect keys(tab, ".unlisted") == alphabet and keys(tab, ".opens") == ""
+  expect tab.texts(css(".key small")).join("") == ""
 }
 
 test "typing reaches the word from anywhere on the page, but shortcuts are left alone" {
