@@ -22,7 +22,7 @@ pub view Arrival() {
     if @shows_cheapest {
       <div class="cheapest">
         <h3>"A cheapest route"</h3>
-        <Route voyage={pilot.cheapest_voyage(game.chart)}/>
+        <Route voyage={pilot.cheapest_voyage(game.session.chart)}/>
       </div>
     }
     <div class="choices">

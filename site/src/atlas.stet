@@ -80,5 +80,7 @@ pub fn Puzzle.next(self) -> Puzzle? {
 }
 
 pub fn Puzzle.chart(self) -> Chart {
+  claim result.canal == @canal and result.listed == lexicon.words
+
   Chart.survey(@canal, lexicon.words) else panic("this canal has a gate that no word opens")
 }

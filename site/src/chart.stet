@@ -181,3 +181,24 @@ pub proof fn no_word_beats(chart: Chart, from: Word, barge: Place, word: Word) {
     no_detour_saves_water(from, word, cheapest(chart.openers[barge], word).word)
   }
 }
+
+// However often a canal is surveyed, one word list gives it one par.
+pub proof fn par_goes_by_the_canal(one: Chart, other: Chart) {
+  require one.canal == other.canal and one.listed == other.listed
+  claim one.par() == other.par()
+
+  needs_no_more(one, other, one.canal.first_word, one.canal.first_stop())
+  needs_no_more(other, one, one.canal.first_word, one.canal.first_stop())
+}
+
+proof fn needs_no_more(one: Chart, other: Chart, from: Word, barge: Place) {
+  require one.canal == other.canal and one.listed == other.listed
+  claim one.water_needed(from, barge) <= other.water_needed(from, barge)
+  decreases summit - barge
+
+  if barge < summit {
+    spec word = other.best_word(from, barge)
+    no_word_beats(one, from, barge, word)
+    needs_no_more(one, other, word, one.canal.reach(word, barge))
+  }
+}

@@ -6,7 +6,6 @@ import ./pilot
 import ./progress { Best, Progress }
 import ./rating { stars_for }
 import ./sketch { Draft, Sketch }
-import ./voyage { Voyage }
 import ./word { Word, chamber_count, levels_in, spell }
 
 // These match --fill-time and --sail-time in style.css.
@@ -16,13 +15,13 @@ const sail_time = 450ms
 live saved = storage.slot("alphabet-canal-locks", Progress {})
 pub live bests = @saved.value.bests
 
-pub var puzzle = atlas.find(@saved.value.current) else atlas.tour[0]
-pub var chart = @puzzle.chart()
-pub var attempt = saved_attempt()
+pub var session = @saved.value.resume(atlas.find(@saved.value.current) else atlas.tour[0])
 
-pub live par = @chart.par()
+pub live puzzle = @session.puzzle
+pub live attempt = @session.voyage
+pub live par = @session.chart.par()
 pub live stars = stars_for(@attempt.spent(), @par, @puzzle.spare)
-pub live is_stranded = pilot.is_stranded(@chart, @attempt)
+pub live is_stranded = @session.is_stranded()
 
 pub var draft: Draft = []
 pub live outlook = Sketch.of(@attempt, @draft)
@@ -50,7 +49,7 @@ pub fn submit() {
   if @attempt.has_arrived() { return }
   from = @attempt.barge()
   typed = Word.of(@draft) else return refuse()
-  @attempt.play(typed, @chart.listed) catch _ { return refuse() }
+  @session.play(typed) catch _ { return refuse() }
   save()
   set_draft("")
   sail(from)
@@ -61,34 +60,28 @@ fn refuse() { @draft_event = :refused }
 pub live can_hint = not @attempt.has_arrived() and not @is_stranded
 
 pub fn take_hint() {
-  if not @can_hint { return }
-  @draft = pilot.hint(@chart.best_word(@attempt.word(), @attempt.barge()), @draft)
+  best = @session.best_word() else return
+  @draft = pilot.hint(best, @draft)
   @draft_event = :hinted
   Window.focus("word")
 }
 
 pub fn undo() {
-  @attempt.undo()
+  @session.undo()
   save()
   settle()
 }
 
 pub fn start_over() {
-  @attempt = pilot.launch(@chart, @puzzle.spare)
+  @session.start_over()
   save()
   settle()
 }
 
 pub fn open(chosen: Puzzle) {
-  @puzzle = chosen
-  @chart = chosen.chart()
-  @attempt = saved_attempt()
+  @session = @saved.value.resume(chosen)
   save()
   settle()
-}
-
-fn saved_attempt() -> Voyage {
-  @saved.value.resume(@puzzle.id, pilot.launch(@chart, @puzzle.spare), @chart.listed)
 }
 
 fn save() {

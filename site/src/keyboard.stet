@@ -4,7 +4,7 @@ import ./game
 import ./sketch { NextLetter, next_letters }
 import ./word { letter_of }
 
-live letters = next_letters(game.attempt, game.draft, game.chart.listed)
+live letters = next_letters(game.attempt, game.draft, game.session.chart.listed)
 
 // A press on a key leaves the focus in the field, so that Enter still plays the word.
 pub view Keyboard() {

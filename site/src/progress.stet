@@ -1,7 +1,8 @@
 // What's kept in the browser between visits.
 import json { Json }
+import ./atlas { Puzzle }
 import ./rating { Stars }
-import ./voyage { Voyage }
+import ./session { Session }
 import ./word { Word }
 
 pub data Best { spent: Int, stars: Stars }
@@ -28,12 +29,12 @@ pub fn Progress.record(edit self, id: Str, finished: Best) {
 }
 
 // Plays the saved words, up to the first one that's refused.
-pub fn Progress.resume(self, id: Str, take voyage: Voyage, listed: [Word]) -> Voyage {
-  texts = @words.get(id) else return voyage
-  var resumed = voyage
+pub fn Progress.resume(self, puzzle: Puzzle) -> Session {
+  var resumed = Session(puzzle)
+  texts = @words.get(puzzle.id) else return resumed
   for text in texts {
     word = Word.parse(text) else break
-    resumed.play(word, listed) catch _ { break }
+    resumed.play(word) catch _ { break }
   }
 
   resumed

@@ -1,0 +1,108 @@
+// A puzzle, with its chart and a voyage on it. The page keeps one of these in a var, and no other
+// file can change a part of it, so the claims on the type hold after every handler.
+import ./atlas { Puzzle }
+import ./chart { Chart, par_goes_by_the_canal }
+import ./lexicon
+import ./pilot
+import ./voyage { Voyage }
+import ./word { Word, water_between }
+
+pub type Session {
+  pub readonly puzzle: Puzzle,
+  pub readonly chart: Chart,
+  pub readonly voyage: Voyage,
+}
+  claim @chart.canal == @puzzle.canal and @voyage.canal == @puzzle.canal
+  claim @chart.listed == lexicon.words
+  claim @voyage.reservoir == @chart.par() + @puzzle.spare
+  claim every move in @voyage.moves { lexicon.words.has(move.word) }
+
+pub fn Session.new(puzzle: Puzzle) -> Session {
+  claim result.puzzle == puzzle and result.voyage.moves.is_empty()
+
+  chart = puzzle.chart()
+  voyage = pilot.launch(chart, puzzle.spare)
+  Session { puzzle, chart, voyage }
+}
+
+pub fn Session.play(edit self, word: Word) {
+  spec before = old @voyage
+  claim succeeds
+    == (lexicon.words.has(word)
+      and word != before.word()
+      and water_between(before.word(), word) <= before.water_left()
+      and not before.has_arrived())
+  claim if fails { identical(self, old self) }
+  claim if succeeds { @voyage.moves == before.moves + [before.preview(word)] }
+  claim @puzzle == old @puzzle
+
+  @voyage.play(word, @chart.listed)
+}
+
+pub fn Session.undo(edit self) {
+  claim @voyage.moves == (old @voyage.moves)[..max((old @voyage.moves).size - 1, 0)]
+  claim @puzzle == old @puzzle
+
+  @voyage.undo()
+}
+
+pub fn Session.start_over(edit self) {
+  claim @voyage.moves.is_empty() and @puzzle == old @puzzle
+
+  @voyage = pilot.launch(@chart, @puzzle.spare)
+}
+
+pub fn Session.is_stranded(self) -> Bool {
+  claim if @voyage.moves.is_empty() { not result }
+
+  pilot.is_stranded(@chart, @voyage)
+}
+
+// The word behind a hint. There's none once the barge has arrived or is stranded.
+pub fn Session.best_word(self) -> Word? {
+  claim (result is none) == (@voyage.has_arrived() or @is_stranded())
+
+  // Whoever takes a hint isn't refused, and gets further without wasting any water.
+  claim if result is some(word) {
+    @voyage.refusal(word, lexicon.words) is none and @voyage.preview(word).barge > @voyage.barge()
+  }
+
+  claim if result is some(word) {
+    @voyage.preview(word).water + @chart.water_needed(word, @voyage.preview(word).barge)
+      == pilot.water_to_finish(@chart, @voyage)
+  }
+
+  if @voyage.has_arrived() or @is_stranded() { return none }
+  @chart.best_word(@voyage.word(), @voyage.barge())
+}
+
+// The proofs about par assume that a chart and a voyage belong together. A session's always do, so
+// this lemma and the next two assume nothing of the kind.
+pub proof fn nobody_beats_par(session: Session) {
+  require session.voyage.has_arrived()
+  claim session.chart.par() <= session.voyage.spent() <= session.chart.par() + session.puzzle.spare
+
+  pilot.par_is_unbeatable(session.chart, session.voyage)
+}
+
+// If any voyage on the same puzzle goes on from this one and arrives, this one isn't stranded.
+pub proof fn stranded_cannot_arrive(session: Session, later: Session) {
+  require later.puzzle == session.puzzle and later.voyage.has_arrived()
+  require session.voyage.moves.size <= later.voyage.moves.size
+  require later.voyage.moves[..session.voyage.moves.size] == session.voyage.moves
+  claim not session.is_stranded()
+
+  par_goes_by_the_canal(session.chart, later.chart)
+  pilot.stranded_is_final(session.chart, session.voyage, later.voyage)
+}
+
+// Whoever isn't called stranded can still arrive, on listed words and the water that they have.
+pub proof fn afloat_can_arrive(session: Session) {
+  require not session.is_stranded()
+
+  spec finished = pilot.finish(session.chart, session.voyage)
+  claim finished.has_arrived() and finished.reservoir == session.voyage.reservoir
+  claim finished.canal == session.puzzle.canal
+  claim finished.moves[..session.voyage.moves.size] == session.voyage.moves
+  claim every move in finished.moves { lexicon.words.has(move.word) }
+}
