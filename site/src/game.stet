@@ -3,8 +3,7 @@ import storage
 import ./atlas { Puzzle }
 import ./canal { Place }
 import ./pilot
-import ./progress { Best, Progress }
-import ./rating { stars_for }
+import ./progress { Progress }
 import ./sketch { Draft, Sketch }
 import ./word { Word, chamber_count, levels_in, spell }
 
@@ -12,7 +11,7 @@ import ./word { Word, chamber_count, levels_in, spell }
 const fill_time = 800ms
 const sail_time = 450ms
 
-live saved = storage.slot("alphabet-canal-locks", Progress {})
+live saved = storage.slot("alphabet-canal-locks", Progress())
 pub live bests = @saved.value.bests
 
 pub var session = @saved.value.resume(atlas.find(@saved.value.current) else atlas.tour[0])
@@ -20,7 +19,7 @@ pub var session = @saved.value.resume(atlas.find(@saved.value.current) else atla
 pub live puzzle = @session.puzzle
 pub live attempt = @session.voyage
 pub live par = @session.chart.par()
-pub live stars = stars_for(@attempt.spent(), @par, @puzzle.spare)
+pub live stars = @session.stars()
 pub live is_stranded = @session.is_stranded()
 
 pub var draft: Draft = []
@@ -85,19 +84,8 @@ pub fn open(chosen: Puzzle) {
 }
 
 fn save() {
-  id = @puzzle.id
-  words = @attempt.moves.map(move => move.word.text())
-  finished: Best? = if @attempt.has_arrived() {
-    Best { spent: @attempt.spent(), stars: @stars }
-  } else {
-    none
-  }
-
-  @saved.change(it => {
-    it.current = copy id
-    it.words[id] = copy words
-    if finished is some(best) { it.record(id, best) }
-  })
+  played = @session
+  @saved.change(it => it.record(played))
 }
 
 // Brings the screen straight to the voyage as it now stands, ready for a new word.

@@ -1,31 +1,57 @@
 // What's kept in the browser between visits.
 import json { Json }
 import ./atlas { Puzzle }
-import ./rating { Stars }
-import ./session { Session }
+import ./rating { Stars, earned }
+import ./session { Session, nobody_beats_par }
 import ./word { Word }
 
 pub data Best { spent: Int, stars: Stars }
 
-// Both maps go by a puzzle's id. Only a voyage's words are kept, and they're played again when it's
-// resumed, so nothing that's saved can get round the rules.
-pub data Progress {
-  current: Text = "",
+// Both maps go by a puzzle's id, and only `record` changes them.
+pub type Progress {
+  pub readonly current: Text = "",
   words: Map<Text, List<Text>> = Map(),
-  bests: Map<Text, Best> = Map(),
+  pub readonly bests: Map<Text, Best> = Map(),
 }
 
 Best is Json
-Progress is Json
+pub Progress is Json
 
-pub fn Progress.record(edit self, id: Str, finished: Best) {
-  claim @bests.get(id) is some(best) and best.spent <= finished.spent
-  claim every other, earlier in old @bests {
-    @bests.get(other) is some(best) and best.spent <= earlier.spent
+pub fn Progress.new() -> Progress { Progress {} }
+
+// Keeps a session's words, and its score if it has arrived on less water than ever before.
+pub fn Progress.record(edit self, session: Session) {
+  spec id = session.puzzle.id
+  spec spent = session.voyage.spent()
+  spec earlier = (old @bests).get(id)
+  spec is_new_best = session.voyage.has_arrived()
+    and (earlier is none or earlier is some(best) and spent < best.spent)
+  claim @current == id and @words.get(id) == session.voyage.moves.map(move => move.word.text())
+  claim if not is_new_best { @bests.get(id) == earlier }
+  claim if is_new_best {
+    @bests.get(id) is some(best)
+      and best.spent == spent
+      and best.stars == earned(spent - session.chart.par(), session.puzzle.spare)
   }
 
-  if @bests.get(id) is some(best) and best.spent <= finished.spent { return }
-  @bests[id] = finished
+  claim every other: Text { other == id or @words.get(other) == (old @words).get(other) }
+  claim every other: Text { other == id or @bests.get(other) == (old @bests).get(other) }
+
+  // No best is lost or made dearer, and no new one is so low that it couldn't be sailed.
+  claim every other, before in old @bests {
+    @bests.get(other) is some(best) and best.spent <= before.spent
+  }
+
+  claim if @bests.get(id) is some(best) { earlier == best or best.spent >= session.chart.par() }
+
+  @current = session.puzzle.id
+  @words[@current] = session.voyage.moves.map(move => move.word.text())
+  if not session.voyage.has_arrived() { return }
+
+  proof nobody_beats_par(session)
+  finished = Best { spent: session.voyage.spent(), stars: session.stars() }
+  if @bests.get(@current) is some(best) and best.spent <= finished.spent { return }
+  @bests[@current] = finished
 }
 
 // Plays the saved words, up to the first one that's refused.

@@ -4,6 +4,7 @@ import ./atlas { Puzzle }
 import ./chart { Chart, par_goes_by_the_canal }
 import ./lexicon
 import ./pilot
+import ./rating { Stars, earned, stars_for }
 import ./voyage { Voyage }
 import ./word { Word, water_between }
 
@@ -50,6 +51,12 @@ pub fn Session.start_over(edit self) {
   claim @voyage.moves.is_empty() and @puzzle == old @puzzle
 
   @voyage = pilot.launch(@chart, @puzzle.spare)
+}
+
+pub fn Session.stars(self) -> Stars {
+  claim result == earned(@voyage.spent() - @chart.par(), @puzzle.spare)
+
+  stars_for(@voyage.spent(), @chart.par(), @puzzle.spare)
 }
 
 pub fn Session.is_stranded(self) -> Bool {
