@@ -1,9 +1,12 @@
 // What's kept in the browser between visits.
 import json { Json }
 import ./atlas { Puzzle }
+import ./chart { par_goes_by_the_canal }
+import ./lexicon
 import ./rating { Stars, earned }
 import ./session { Session, nobody_beats_par }
-import ./word { Word }
+import ./voyage { Voyage, next_move_is_allowed, same_words_same_moves }
+import ./word { Word, reads_back }
 
 pub data Best { spent: Int, stars: Stars }
 
@@ -54,14 +57,52 @@ pub fn Progress.record(edit self, session: Session) {
   @bests[@current] = finished
 }
 
-// Plays the saved words, up to the first one that's refused.
+// Plays the saved words again, up to the first one that's refused. What comes back is a Session, so
+// no saved words can get round the rules.
 pub fn Progress.resume(self, puzzle: Puzzle) -> Session {
+  spec kept = @words.get(puzzle.id) else []
+  claim result.puzzle == puzzle and has_played(result.voyage, kept)
+  claim if kept.get(result.voyage.moves.size) is some(next) and Word.parse(next) is some(word) {
+    result.voyage.refusal(word, lexicon.words) is not none
+  }
+
   var resumed = Session(puzzle)
   texts = @words.get(puzzle.id) else return resumed
-  for text in texts {
+  for at, text in texts {
+    invariant resumed.puzzle == puzzle
+      and resumed.voyage.moves.size == at
+      and has_played(resumed.voyage, texts)
+
     word = Word.parse(text) else break
     resumed.play(word) catch _ { break }
   }
 
   resumed
+}
+
+// The voyage's words are the first of the texts, in order.
+spec fn has_played(voyage: Voyage, texts: [Text]) -> Bool {
+  voyage.moves.size <= texts.size
+    and every i, move in voyage.moves { Word.parse(texts[i]) == move.word }
+}
+
+// Whatever else was saved, a session that's recorded and then resumed has lost nothing.
+pub proof fn resuming_loses_nothing(progress: Progress, session: Session) {
+  require progress.words.get(session.puzzle.id)
+    == session.voyage.moves.map(move => move.word.text())
+
+  claim if progress.resume(session.puzzle) returns resumed { resumed.voyage == session.voyage }
+
+  if progress.resume(session.puzzle) returns resumed {
+    // The reservoir is the same, and each word reads back, leads to the same move and is allowed.
+    par_goes_by_the_canal(session.chart, resumed.chart)
+    prove every move in session.voyage.moves { Word.parse(move.word.text()) == move.word } by {
+      reads_back(move.word)
+    }
+
+    same_words_same_moves(resumed.voyage, session.voyage, resumed.voyage.moves.size)
+    if resumed.voyage.moves.size < session.voyage.moves.size {
+      next_move_is_allowed(resumed.voyage, session.voyage, lexicon.words)
+    }
+  }
 }

@@ -31,3 +31,27 @@ test "what's saved keeps its form" {
   progress.record(sailed(["decaf", "cabal"]))
   expect json.encode(progress) == text and json.try_decode<Progress>(text) == progress
 }
+
+fn resumed_from(texts: List<Text>) -> List<Text> {
+  progress = Progress { words: Map.of(["first_lift"], id => (id, texts)) }
+  progress.resume(atlas.tour[0]).voyage.moves.map(move => move.word.text())
+}
+
+// After the first two, the word that ends each is misspelled, unlisted, already set, too dear or
+// after the summit.
+test resumed_from {
+  []                          => []
+  ["barge", "DECAF", "barge"] => ["BARGE", "DECAF", "BARGE"]
+  ["decaf", "cab", "cabal"]   => ["DECAF"]
+  ["decaf", "aaaal", "cabal"] => ["DECAF"]
+  ["decaf", "decaf", "cabal"] => ["DECAF"]
+  ["trust", "decaf"]          => []
+  ["decaf", "cabal", "barge"] => ["DECAF", "CABAL"]
+}
+
+test "one canal's words aren't resumed on another" {
+  var progress = Progress()
+  progress.record(sailed(["decaf"]))
+  expect progress.resume(atlas.tour[0]).voyage.moves.size == 1
+  expect progress.resume(atlas.tour[1]).voyage.moves.is_empty()
+}

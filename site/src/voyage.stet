@@ -15,10 +15,13 @@ pub type Voyage {
   claim every i in 0..@moves.size { follows(@canal, state_after(@canal, @moves, i), @moves[i]) }
   claim @moves.sum(move => Int(move.water)) <= @reservoir
 
-// A move draws exactly the steps that it raises, and the barge goes as far as its gates allow.
+// A move draws exactly the steps that it raises, and the barge goes as far as its gates allow. It
+// changes the word, and there's none after the summit.
 pub spec fn follows(canal: Canal, before: Move, move: Move) -> Bool {
   move.water == water_between(before.word, move.word)
     and move.barge == canal.reach(move.word, before.barge)
+    and move.word != before.word
+    and before.barge != summit
 }
 
 // How things stand after the first `count` moves.
@@ -33,6 +36,9 @@ pub fn state_after(canal: Canal, moves: [Move], count: Size) -> Move {
 }
 
 pub fn Voyage.new(canal: Canal, reservoir: Size) -> Voyage {
+  claim result.canal == canal and result.word() == canal.first_word
+  claim result.barge() == canal.reach(canal.first_word, 0) and result.water_left() == reservoir
+
   Voyage { canal, reservoir, moves: [] }
 }
 
@@ -97,4 +103,22 @@ pub fn Voyage.undo(edit self) {
   claim @canal == old @canal and @reservoir == old @reservoir
 
   _ = @moves.pop()
+}
+
+// A canal and the words are enough to work out the moves, so only the words have to be saved.
+pub proof fn same_words_same_moves(one: Voyage, other: Voyage, count: Size) {
+  require one.canal == other.canal and count <= one.moves.size and count <= other.moves.size
+  require every i in 0..count { one.moves[i].word == other.moves[i].word }
+  claim one.moves[..count] == other.moves[..count]
+
+  if count > 0 { same_words_same_moves(one, other, count - 1) }
+}
+
+// A voyage that has repeated some of another's moves isn't refused the next of them.
+pub proof fn next_move_is_allowed(earlier: Voyage, later: Voyage, listed: [Word]) {
+  require earlier.canal == later.canal and earlier.reservoir == later.reservoir
+  require earlier.moves.size < later.moves.size
+    and later.moves[..earlier.moves.size] == earlier.moves
+  require every move in later.moves { listed.has(move.word) }
+  claim earlier.refusal(later.moves[earlier.moves.size].word, listed) is none
 }

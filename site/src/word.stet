@@ -40,6 +40,9 @@ pub fn Word.parse(text: Str) -> Word? {
 
 pub fn Word.text(self) -> Text { spell(@levels) }
 
+// A voyage is saved as its words' texts.
+pub proof fn reads_back(word: Word) { claim Word.parse(word.text()) == word }
+
 // The water that one chamber draws. Lowering it draws none, and gives none back.
 pub fn steps_raised(from: Level, to: Level) -> Level {
   claim result == if to > from { to - from } else { 0 }
