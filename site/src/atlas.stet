@@ -4,6 +4,7 @@ import time
 import ./canal { Canal, river }
 import ./chart { Chart }
 import ./lexicon
+import ./voyage { Voyage, top_chamber_is_paid_for }
 import ./word { Level, level_of }
 
 // `spare` is how much more the reservoir holds than the cheapest route needs.
@@ -40,6 +41,9 @@ fn puzzle_at(stage: Stage) -> Puzzle {
 
 // A day's id is its date.
 pub fn find(id: Str) -> Puzzle? {
+  // Saves go by the id, so another puzzle would resume, and overwrite, the wrong voyage.
+  claim if result is some(puzzle) { puzzle.id == id }
+
   if time.Date.parse(id) is some(day) { return daily(day) }
   tour.first_where(puzzle => puzzle.id == id)
 }
@@ -52,6 +56,10 @@ const daily_words: List<Text> = [
 
 // Everyone gets the same canal on the same date.
 pub fn daily(day: time.Date) -> Puzzle {
+  claim result.id == "{day}" and result.spare == 24 and result.canal.posted >= 1
+  claim result.canal.first_stop() == river and result.canal.river_level < result.canal.summit_level
+  claim result.canal.first_word.levels[4] + 8 <= result.canal.summit_level - result.canal.posted
+
   var rng = random.new(day.day_number())
   loop {
     canal = Canal {
@@ -65,6 +73,15 @@ pub fn daily(day: time.Date) -> Puzzle {
       return Puzzle { id: "{day}", title: "Daily, {day}", canal, spare: 24 }
     }
   }
+}
+
+// No day's canal can be sailed on next to no water.
+pub proof fn daily_needs_a_lift(day: time.Date, voyage: Voyage) {
+  claim if daily(day) returns puzzle and voyage.canal == puzzle.canal and voyage.has_arrived() {
+    voyage.spent() >= 8
+  }
+
+  top_chamber_is_paid_for(voyage, voyage.moves.size)
 }
 
 // The barge has to start behind a shut gate, and the top chamber has to need a real lift, or some

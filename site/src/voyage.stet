@@ -122,3 +122,13 @@ pub proof fn next_move_is_allowed(earlier: Voyage, later: Voyage, listed: [Word]
   require every move in later.moves { listed.has(move.word) }
   claim earlier.refusal(later.moves[earlier.moves.size].word, listed) is none
 }
+
+// However the top chamber went up and down, the voyage paid for at least its net rise.
+pub proof fn top_chamber_is_paid_for(voyage: Voyage, count: Size) {
+  require count <= voyage.moves.size
+  claim voyage.moves[..count].sum(move => Int(move.water))
+    >= state_after(voyage.canal, voyage.moves, count).word.levels[4]
+      - voyage.canal.first_word.levels[4]
+
+  if count > 0 { top_chamber_is_paid_for(voyage, count - 1) }
+}
