@@ -106,6 +106,10 @@ pub proof fn stranded_is_final(chart: Chart, earlier: Voyage, later: Voyage) {
 
 // Keeps as much of the draft as agrees with the best word, and gives away one letter more.
 pub fn hint(best: Word, draft: Draft) -> Draft {
+  claim result.size >= 1 and result[..] == best.levels[..result.size]
+  claim result.size - 1 <= draft.size and result[..result.size - 1] == draft[..result.size - 1]
+  claim result.size == chamber_count or draft.get(result.size - 1) != result[result.size - 1]
+
   var agreed = 0
   while agreed < draft.size and draft[agreed] == best.levels[agreed] { agreed += 1 }
   best.levels[..min(agreed + 1, chamber_count)]
