@@ -34,6 +34,11 @@ pub var shown_barge: Place = @attempt.barge()
 pub var is_filling = false
 pub live is_moored = @attempt.has_arrived() and not sail.running
 
+// The barge on the screen never gets ahead of the real one, and always catches up.
+tested claim @shown_barge <= @attempt.barge()
+tested claim sail.running or (@shown_barge == @attempt.barge() and not @is_filling)
+tested claim if @attempt.has_arrived() { @draft.is_empty() }
+
 pub fn set_draft(text: Str) {
   typed = if @attempt.has_arrived() { [] } else { levels_in(text) }
   @draft = typed[..min(typed.size, chamber_count)]

@@ -1,0 +1,146 @@
+// Compares the page with a plain model of the rules in README.md, which calls none of its code.
+import random
+import test_tabs { BrowserTab, css, open_tab }
+import ./helpers { choose, figures, levels, logged, play, style }
+
+with test_tabs
+
+table Site | title: Str   | start: Str | posted: Int | par: Int | spare: Int {
+  first    | "First Lift" | "JCANALR"  | 6           | 11       | 40
+  otter    | "Otter Holt" | "GOTTERY"  | 5           | 10       | 32
+}
+
+// These finish both canals for one, two or three stars, or strand the barge. The last isn't listed.
+const spellings: List<Text> = ["DECAF", "CABAL", "ABBOT", "BEGIN", "BEFIT", "DROVE", "AAAAT"]
+
+data Model { site: Site, words: List<Text> }
+data Position { flight: Text, spent: Int, barge: Int }
+
+fn Model.position(self) -> Position {
+  var now = Position { flight: @site.start, spent: 0, barge: 0 }
+  for word in @words {
+    for i in 0..5 { now.spent += max(Int(word[i]) - Int(now.flight[i + 1]), 0) }
+    now.flight = "{Char(@site.start[0])}{word}{Char(@site.start[6])}"
+    while now.barge < 6
+        and (Int(now.flight[now.barge]) - Int(now.flight[now.barge + 1])).abs() <= @site.posted {
+      now.barge += 1
+    }
+  }
+
+  now
+}
+
+fn Model.after(self, word: Str) -> Position {
+  Model { site: @site, words: copy @words + [Text(word)] }.position()
+}
+
+fn Model.allows(self, word: Str) -> Bool {
+  next = @after(word)
+  word != "AAAAT" and next.flight != @position().flight and next.spent <= @site.par + @site.spare
+}
+
+fn Model.stars(self, spent: Int) -> Int {
+  over = spent - @site.par
+  if over * 4 <= @site.spare { 3 } else if over * 2 <= @site.spare { 2 } else { 1 }
+}
+
+// What the browser keeps, for all of its tabs.
+data Kept {
+  current: Site = :first,
+  words: Map<Site, List<Text>> = Map(),
+  bests: Map<Site, (Int, Int)> = Map(),
+}
+
+fn Kept.resume(self, site: Site) -> Model { Model { site, words: @words.get(site) else [] } }
+
+fn Kept.save(edit self, model: Model) {
+  @current = model.site
+  @words[model.site] = model.words
+  now = model.position()
+  if now.barge == 6 and now.spent < (@bests.get(model.site)?.0 else 999) {
+    @bests[model.site] = (now.spent, model.stars(now.spent))
+  }
+}
+
+fn compare(tab: BrowserTab, model: Model) {
+  now = model.position()
+  left = model.site.par + model.site.spare - now.spent
+  expect tab.texts(css(".briefing h2")) == [model.site.title]
+  expect levels(tab) == now.flight and logged(tab) == model.words
+  expect figures(tab) == "{now.spent} {left} {model.site.par}"
+  expect style(tab, ".barge") == "translate: {70 + 140 * now.barge}px;"
+  expect tab.count(css(".award .earned")) == if now.barge == 6 { model.stars(now.spent) } else { 0 }
+}
+
+fn compare_bests(tab: BrowserTab, kept: Kept) {
+  scores = Site.all.filter_map(site => kept.bests.get(site))
+  tab.click("Canals")
+  expect tab.texts(css(".best")) == scores.map(best => "best {best.0}")
+  expect tab.texts(css(".tally")) == ["{scores.sum(best => best.1)} of 36 stars"]
+  tab.click("Close")
+}
+
+// Most words that are picked move the barge, or few voyages would ever arrive.
+fn pick_word(edit rng: random.Rng, model: Model) -> Text {
+  useful = spellings.filter(
+    word => model.allows(word) and model.after(word).barge > model.position().barge
+  )
+  choices = if useful.is_empty() or rng.below(4) == 0 { spellings } else { useful }
+  choices[rng.below(choices.size)]
+}
+
+// A walk takes some ten seconds in Chromium, so there are only a few, from fixed seeds.
+test "two tabs that play, undo, restart, choose and reload agree with a plain model" {
+  set_time_limit(300s)
+  var rng = random.new(each(1, 2)), kept = Kept {}
+  tabs = [open_tab("/"), open_tab("/")]
+  var models = [kept.resume(:first), kept.resume(:first)]
+  for _ in 0..60 {
+    who = rng.below(2)
+    tab = tabs[who]
+    edit model = models[who]
+    match rng.below(10) {
+      0 if not model.words.is_empty() => {
+        tab.click("Undo")
+        _ = model.words.pop()
+        kept.save(model)
+      }
+      1 if not model.words.is_empty() => {
+        tab.click("Restart")
+        model.words.clear()
+        kept.save(model)
+      }
+      2 | 3 => {
+        site = Site.all[rng.below(2)]
+        choose(tab, site.title)
+        model = kept.resume(site)
+        kept.save(model)
+      }
+      4 => {
+        tab.reload()
+        model = kept.resume(kept.current)
+      }
+      else => if model.position().barge < 6 {
+        word = pick_word(edit rng, model)
+        play(tab, word)
+        if model.allows(word) {
+          model.words.push(word)
+          kept.save(model)
+        }
+      } else {
+        compare_bests(tabs[1 - who], kept)
+        tab.click("Try again")
+        model.words.clear()
+        kept.save(model)
+      }
+    }
+
+    compare(tab, model)
+  }
+
+  expect kept.bests.size == 2  // Or else this walk is too dull to show much.
+  for i, tab in tabs {
+    compare(tab, models[i])
+    compare_bests(tab, kept)
+  }
+}
