@@ -1,4 +1,4 @@
-import test_tabs { css, open_tab, wait }
+import test_tabs { css, open_tab, role, wait }
 import ./helpers { choose, figures, levels, logged, play, stars }
 
 with test_tabs
@@ -81,6 +81,19 @@ test "saved words that break the rules are dropped, and damaged saves start afre
   tab.store(:local, "alphabet-canal-locks", "not json")
   tab.reload()
   expect levels(tab) == "JCANALR"
+}
+
+test "a best that couldn't be saved is reported, and is saved once there's room" {
+  set_time_limit(120s)
+  tab = open_tab("/")
+  tab.set_storage_full(true)
+  for word in ["decaf", "cabal"] { play(tab, word) }
+  expect tab.has_text(role(:alert), "couldn't be saved") and tab.is_visible("A perfect passage!")
+  tab.set_storage_full(false)
+  tab.click("Next canal")
+  tab.reload()
+  tab.click("Canals")
+  expect tab.texts(css(".best")) == ["best 11"]
 }
 
 test "there's a new canal each day, and one that was begun outlasts its day" {
