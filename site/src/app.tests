@@ -21,6 +21,8 @@ test "a word sets the levels, draws what it raises, and moves the barge" {
   expect water_left(tab) == "{51 - 3 - 8 - 11}"
   expect tab.texts(css(".gate.open text")) == ["4", "3", "4"]
   expect barge_is_at(tab, 490, 380)
+  expect tab.name_of(css(".scene"))
+    == "The chambers are set to FIELD, and the barge is at chamber 3."
   expect remark(tab).ends_with("whose 3rd and 4th letters are at most 6 apart.")
 }
 
@@ -63,6 +65,7 @@ test "a word that can't be played says why, and changes nothing" {
 
   play(tab, word)
   expect remark(tab) == reason and draft(tab) == word.upper_ascii()
+  expect tab.count(css(".remark.bad")) == 1 and tab.count(css(".tiles.refused")) == 1
   expect levels(tab) == "JCANALR" and water_left(tab) == "51"
 }
 
@@ -80,6 +83,7 @@ test "the field keeps only five letters, and Escape clears it" {
   tab.type("Next word", " é1De-caffeinated")
   expect draft(tab) == "DECAF" and tab.value("Next word") == "DECAF"
   expect remark(tab) == "DECAF draws 5, and takes the barge to chamber 5."
+  expect tab.count(css(".remark.good")) == 1 and tab.count(css(".tiles.refused")) == 0
   tab.press_in("Next word", "escape")
   expect draft(tab) == ""
 }

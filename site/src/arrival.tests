@@ -11,6 +11,26 @@ test "a voyage on par is called perfect" {
   expect tab.is_visible("2 words and 11 steps of water. No route uses less.")
 }
 
+test "a voyage at the very limit for three stars gets them, but isn't called perfect" {
+  tab = open_tab("/")
+
+  // From DECAF, the last two letters of CABIN each rise by 8.
+  for word in ["decaf", "cabin"] { play(tab, word) }
+  expect tab.is_visible("You reached the summit!") and stars(tab, ".award") == "3 of 3 stars"
+  expect tab.is_visible("2 words and 21 steps of water, 10 over par.")
+}
+
+test "a finished canal shows its verdict at once, even if another's barge was sailing" {
+  set_time_limit(120s)
+  tab = open_tab("/")
+  for word in ["decaf", "cabal"] { play(tab, word) }
+  tab.click("Next canal")
+  tab.type("Next word", "decaf")
+  tab.click("Set levels")
+  choose(tab, "First Lift")
+  expect tab.is_visible("A perfect passage!") and tab.count(css(".pouring")) == 0
+}
+
 test "a dearer voyage gets fewer stars, and can be compared with the cheapest" {
   tab = open_tab("/")
   expect tab.texts(css(".targets li")) == ["up to 21", "up to 31", "up to 51"]

@@ -97,7 +97,7 @@ test "once the word is full, every key is faded, and none is green or has a cost
 test "typing reaches the word from anywhere on the page, but shortcuts are left alone" {
   tab = open_tab("/")
   tab.focus("Set levels")
-  tab.press("ctrl+r")
+  for key in ["ctrl+r", "meta+r", "alt+d"] { tab.press(key) }
   tab.press("7")
   expect draft(tab) == ""
   tab.press("d")

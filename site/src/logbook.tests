@@ -42,6 +42,8 @@ test "a player is told when the water that's left can't finish the voyage" {
   for word in ["decaf", "drove"] { play(tab, word) }
   expect figures(tab) == "51 0 11"
   expect remark(tab).starts_with("Stranded! No route reaches the summit on the 0 that's left.")
+  expect tab.texts(css(".actions .primary")) == ["Undo"]
   tab.click("Undo")
+  expect tab.count(css(".actions .primary")) == 0
   expect remark(tab).starts_with("To open the next gate")
 }

@@ -8,6 +8,7 @@ test "a draft shows its cost, its gates and where the barge would stop, and spen
   tab = open_tab("/")
   tab.type("Next word", "fiel")
   expect tab.texts(css(".tile small")) == ["+3", "+8", "free", "+11"]
+  expect tab.count(css(".tile.next")) == 1 and tab.count(css(".tile.next:nth-child(5)")) == 1
   expect tab.texts(css(".cost b")) == ["22"] and tab.count(css(".cost.over")) == 0
   expect tab.texts(css(".gap")) == ["4", "3", "4", "7"]
   expect tab.texts(css(".gap.open")) == ["4", "3", "4"]
