@@ -198,6 +198,8 @@ proof fn needs_no_more(one: Chart, other: Chart, from: Word, barge: Place) {
 
   if barge < summit {
     spec word = other.best_word(from, barge)
+
+    // The first chart could play the other's best word, and needs no more after it.
     no_word_beats(one, from, barge, word)
     needs_no_more(one, other, word, one.canal.reach(word, barge))
   }

@@ -113,8 +113,6 @@ proof fn one_letter_more(voyage: Voyage, draft: Draft, level: Level, longer: Dra
   spec before = Sketch.of(voyage, draft)
   spec after = Sketch.of(voyage, longer)
   claim (after.barge > before.barge) == lets_through(voyage, draft, level)
-
-  prove (after.barge > before.barge) == lets_through(voyage, draft, level) by { cases draft.size }
 }
 
 spec fn leads_to_a_word(draft: Draft, level: Level, listed: [Word]) -> Bool {
