@@ -26,26 +26,45 @@ Decided here:
 - The reservoir holds par, and from 40 steps to spare on the first canal down to 12 on the last. A daily canal has 24. Three stars are for using at most a quarter of the spare, and two for at most half.
 - A word may change any number of letters, and may be played again later. One that leaves the barge where it is still costs its water. One that needs more than is left, or is already set, is refused.
 - Undo takes a word back altogether, with its levels, its water and the barge's move. Undo and hints cost no stars.
-- The daily canal goes by the device's date.
+- The daily canal goes by the device's date, and a date has the same canal everywhere.
+- Saved words and bests go by a canal's id, which for a daily one is its date. So an id has to keep its canal and its spare in every later version.
+- A voyage is resumed by playing its saved words again, up to the first that's refused. If two tabs are on one canal, the voyage that was saved last is the one that's kept.
+- A best is the least water on which a canal has been finished, with the stars that it earned then. A saved best is taken on trust, so one that's edited by hand is believed.
 
-The list, site/src/words.txt, has about 4,600 words, with plurals and both British and American spellings. It was written for this game, and not taken from a dictionary, so some real words are missing. Changing it can change a canal's par.
+The list, site/src/words.txt, has about 4,600 words, with plurals and both British and American spellings. It was written for this game, and not taken from a dictionary, so some real words are missing. Changing it can change a canal's par, and cut short a saved voyage.
 
 ## What's proved
 
-These hold for any canal and any word list, in every call that returns.
+These hold in every call that returns. Nothing proves that a call does return, or what a view draws.
+
+For any canal and any word list:
 
 - **Water.** A word draws exactly the steps that it raises. Playing one never adds water to the reservoir, or overdraws it.
 - **Gates.** The barge passes only gates within the posted difference, and stops only at a shut gate or the summit.
 - **Words.** A word is accepted exactly when it's listed, differs from the levels as they are and can be afforded, and the barge hasn't arrived. A refused word changes nothing.
-- **Par.** No voyage of listed words reaches the summit on less than par, and there's one that reaches it on exactly par. The reservoir is par and the spare. This applies whenever each gate has some word that opens it, and that the built-in list always has one is only tested.
-- **Hints.** The word behind a hint is listed, moves the barge and begins a cheapest way to finish. Giving it away by letters is only tested.
+- **Par.** No voyage of listed words reaches the summit on less than par, and there's one that reaches it on exactly par. This applies whenever each gate has some word that opens it. That the built-in list always has one is only tested, for every river and summit letter.
+- **The preview.** A half-typed word never shows more cost or more progress than any way of finishing it. It shows exactly the cost of its letters and the progress that they decide.
+- **The letter keys.** A key's cost is the steps that its letter would raise. It's green exactly when that letter would take the barge further, and faded exactly when no listed word goes on that way. Once five letters are typed, all are faded, and none is green or has a cost.
+- **Stars.** Three are for at most a quarter of the spare, and two for at most half, and the limits in the logbook agree. Using less water never earns fewer.
+
+For the game on the page, with the built-in list:
+
+- **It stays together.** After every handler, the puzzle, the chart and the voyage are of one canal, the reservoir is par and that puzzle's spare, and every word played is listed. That's a claim on the type of the page's one var for them, so it also binds handlers that are added later.
 - **Being stranded.** A voyage counts as stranded exactly when no listed words could finish it.
-- **The preview.** A half-typed word never shows more cost or more progress than any way of finishing it, and a whole word's are exact.
-- **Scores.** Using less water never earns fewer stars, par earns three, and recording a finish never makes a saved best worse.
+- **Hints.** There's one unless the barge has arrived or is stranded. Its word would be accepted, moves the barge and begins a cheapest way to finish. It's given away one letter beyond what the draft has right.
+- **Recording.** A best changes exactly when a voyage has arrived, and there's no best yet or it used less water. It's then that voyage's water and stars, and so is never under par. Other canals' words and bests are left alone.
+- **Resuming.** Whatever words were saved, they're played in order by the same rules, up to the first that can't be. A voyage that's recorded and then resumed comes back whole. The trip through JSON and the browser's storage is only tested.
+- **Canals.** An id finds only the puzzle with that id. Every daily canal has 24 to spare, climbs from a shut gate, and can't be finished on less than 8 steps of water.
 
 ## What's only tested
 
-All that's between those rules and the screen: the handlers, the picture, the figures, the messages, the marks on the keys, the star limits, the daily canals, saving and resuming, and fitting a phone. Page tests read these back and compare them with answers worked out by hand. The route finder is also compared with a plain search on generated canals. The look and the animations were checked by eye from still pictures.
+- **Which canal an id has.** The tour's canals, spares and pars are written out in atlas.tests, which also pins the canal of every date from 2026 to 2045, and a week's pars.
+- **The device's date,** in time zones on both sides of UTC, and across midnight.
+- **The handlers:** that each control makes the right move, opens the right canal and saves. Two tabs are compared with a plain model as they take turns to play, undo, restart, choose and reload. Storage that's full or damaged has tests too. The browser has no lock, so two tabs that save within a few milliseconds could lose one change.
+- **The drawn barge** never gets ahead of the real one, and always catches up. That's checked after each event in the page tests.
+- **What's on the screen:** the picture, the figures, the messages, the keys and fitting a phone. Page tests read these back and compare them with answers worked out by hand.
+
+The route finder is also compared with a plain search on generated canals. The colors, the look and the animations were only checked by eye, from still pictures.
 
 ## The code
 
@@ -55,7 +74,8 @@ All of it is in site/src.
 |-|-|
 | word, canal, voyage | The rules of play |
 | chart, pilot | The cheapest route, the reservoir, hints, and the proofs about par |
-| sketch, rating, advice, progress | The preview's sums, stars, messages and what's saved |
+| session, progress | A puzzle with its chart and voyage, and what's saved of it |
+| sketch, rating, advice | The preview's sums, the marks on the keys, stars and messages |
 | lexicon, atlas | The word list and the canals |
 | game | The page's state |
 | scene, scenery, reservoir, preview, effects, geometry | The SVG picture |
