@@ -35,7 +35,7 @@ The list, site/src/words.txt, has about 4,600 words, with plurals and both Briti
 
 ## What's proved
 
-These hold in every call that returns. Nothing proves that a call does return, or what a view draws.
+These hold in every call that returns. They don't say that a call does return, or what a view draws.
 
 For any canal and any word list:
 
