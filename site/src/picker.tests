@@ -69,6 +69,17 @@ test "two tabs keep each other's bests" {
   expect first.texts(css(".best")) == ["best 11", "best 10"]
 }
 
+test "Undo in a tab that was left open takes back one word, and not another tab's whole voyage" {
+  set_time_limit(120s)
+  first = open_tab("/")
+  play(first, "barge")
+  second = open_tab("/")
+  for word in ["field", "faced", "cabal"] { play(second, word) }
+  first.click("Undo")
+  second.reload()
+  expect logged(second) == ["BARGE", "FIELD", "FACED"]
+}
+
 test "saved words that break the rules are dropped, and damaged saves start afresh" {
   tab = open_tab("/")
   tab.store(
