@@ -89,16 +89,18 @@ fn pick_word(edit rng: random.Rng, model: Model) -> Text {
   choices[rng.below(choices.size)]
 }
 
-// A walk takes some ten seconds in Chromium, so there are only a few, from fixed seeds.
+// A tab has only a canal of its own. The voyage on it is the one that the browser keeps, so a step
+// in either tab goes on from every step before it. A walk takes some ten seconds in Chromium, so
+// there are only a few, from fixed seeds.
 test "two tabs that play, undo, restart, choose and reload agree with a plain model" {
   set_time_limit(300s)
   var rng = random.new(each(1, 2)), kept = Kept {}
   tabs = [open_tab("/"), open_tab("/")]
-  var models = [kept.resume(:first), kept.resume(:first)]
+  var sites = [Site.first, Site.first]
   for _ in 0..60 {
     who = rng.below(2)
     tab = tabs[who]
-    edit model = models[who]
+    var model = kept.resume(sites[who])
     match rng.below(10) {
       0 if not model.words.is_empty() => {
         tab.click("Undo")
@@ -135,12 +137,10 @@ test "two tabs that play, undo, restart, choose and reload agree with a plain mo
       }
     }
 
-    compare(tab, model)
+    sites[who] = model.site
+    for i, site in sites { compare(tabs[i], kept.resume(site)) }
   }
 
   expect kept.bests.size == 2  // Or else this walk is too dull to show much.
-  for i, tab in tabs {
-    compare(tab, models[i])
-    compare_bests(tab, kept)
-  }
+  for tab in tabs { compare_bests(tab, kept) }
 }
