@@ -28,7 +28,7 @@ Decided here:
 - Undo takes a word back altogether, with its levels, its water and the barge's move. Undo and hints cost no stars.
 - The daily canal goes by the device's date, and a date has the same canal everywhere.
 - Saved words and bests go by a canal's id, which for a daily one is its date. So an id has to keep its canal and its spare in every later version.
-- A voyage is resumed by playing its saved words again, up to the first that's refused. If two tabs are on one canal, the voyage that was saved last is the one that's kept.
+- A voyage is resumed by playing its saved words again, up to the first that's refused. Two tabs on one canal share its voyage, so a move in either shows in both.
 - A best is the least water on which a canal has been finished, with the stars that it earned then. A saved best is taken on trust, so one that's edited by hand is believed.
 
 The list, site/src/words.txt, has about 4,600 words, with plurals and both British and American spellings. It was written for this game, and not taken from a dictionary, so some real words are missing. Changing it can change a canal's par, and cut short a saved voyage.

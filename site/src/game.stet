@@ -11,7 +11,7 @@ import ./word { Word, chamber_count, levels_in, spell }
 const fill_time = 800ms
 const sail_time = 450ms
 
-live saved = storage.slot("alphabet-canal-locks", Progress())
+live saved = storage.slot("alphabet-canal-locks", Progress(), on.outside_change: follow_other_tab())
 pub live bests = @saved.value.bests
 
 pub var session = @saved.value.resume(atlas.find(@saved.value.current) else atlas.tour[0])
@@ -91,6 +91,15 @@ pub fn open(chosen: Puzzle) {
 fn save() {
   played = @session
   @saved.change(it => it.record(played))
+}
+
+// A save replaces all of a canal's words, so this tab has to take up what another has played there.
+// If the save has gone or can't be read, the voyage on the screen is all there is, and it stays.
+fn follow_other_tab() {
+  kept = @saved.found else return
+  if kept.has_words_of(@session) { return }
+  @session = kept.resume(@puzzle)
+  settle()
 }
 
 // Brings the screen straight to the voyage as it now stands, ready for a new word.

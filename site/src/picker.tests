@@ -1,5 +1,5 @@
 import test_tabs { css, open_tab, role, wait }
-import ./helpers { choose, figures, levels, logged, play, stars }
+import ./helpers { choose, draft, figures, levels, logged, play, stars }
 
 with test_tabs
 
@@ -78,6 +78,22 @@ test "Undo in a tab that was left open takes back one word, and not another tab'
   first.click("Undo")
   second.reload()
   expect logged(second) == ["BARGE", "FIELD", "FACED"]
+}
+
+test "a save that doesn't change this canal's words leaves its voyage and its draft alone" {
+  tab = open_tab("/")
+  play(tab, "decaf")
+  tab.type("Next word", "cab")
+  others: List<Text?> = [
+    `{"current":"otter_holt","words":{"first_lift":["DECAF"],"otter_holt":["BEGIN"]}}`,
+    "not json",
+    none,
+  ]
+
+  for saved in others {
+    tab.store(:local, "alphabet-canal-locks", saved)
+    expect logged(tab) == ["DECAF"] and draft(tab) == "CAB"
+  }
 }
 
 test "saved words that break the rules are dropped, and damaged saves start afresh" {

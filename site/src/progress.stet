@@ -57,6 +57,11 @@ pub fn Progress.record(edit self, session: Session) {
   @bests[@current] = finished
 }
 
+// Whether the words that are saved for a session's canal are just those that it has played.
+pub fn Progress.has_words_of(self, session: Session) -> Bool {
+  (@words.get(session.puzzle.id) else []) == session.voyage.moves.map(move => move.word.text())
+}
+
 // Plays the saved words again, up to the first one that's refused. What comes back is a Session, so
 // no saved words can get round the rules.
 pub fn Progress.resume(self, puzzle: Puzzle) -> Session {
