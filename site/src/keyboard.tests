@@ -115,3 +115,12 @@ test "Enter plays the word even after a click on the picture" {
   tab.press("enter")
   expect levels(tab) == "JDECAFR"
 }
+
+test "Enter plays a word that's spelled on the keys just after reading the help" {
+  tab = open_tab("/")
+  tab.click("How to play")
+  tab.click("Cast off")
+  for letter in ["D", "E", "C", "A", "F"] { tab.click(letter) }
+  tab.press("enter")
+  expect levels(tab) == "JDECAFR" and not tab.is_visible("Cast off")
+}
