@@ -1,6 +1,6 @@
 // The first canal runs from J to R, begins at CANAL, and posts a difference of 6.
 import test_tabs { BrowserTab, css, open_tab }
-import ./helpers { choose, draft, levels, play }
+import ./helpers { choose, draft, levels, logged, play, remark }
 import ./lexicon
 
 with test_tabs
@@ -123,4 +123,35 @@ test "Enter plays a word that's spelled on the keys just after reading the help"
   for letter in ["D", "E", "C", "A", "F"] { tab.click(letter) }
   tab.press("enter")
   expect levels(tab) == "JDECAFR" and not tab.is_visible("Cast off")
+}
+
+type Speller = typing | clicking | tapping
+
+fn press_key(tab: BrowserTab, speller: Speller, key: Str, label: Str) {
+  match speller {
+    :typing => tab.press(key)
+    :clicking => tab.click(label)
+    :tapping => tab.tap(label)
+  }
+}
+
+test "once a letter is added or erased, Enter goes to the word, whichever button had the focus" {
+  set_time_limit(120s)
+  speller = each(Speller.all)
+  tab = open_tab("/")
+  play(tab, "field")
+  for button in ["How to play", "Canals", "Erase a letter", "Hint", "Undo", "Restart"] {
+    tab.type("Next word", "face")
+    tab.focus(button)
+    press_key(tab, speller, "backspace", "Erase a letter")
+    tab.press("enter")
+    expect draft(tab) == "FAC" and remark(tab) == "A word needs five letters."
+
+    tab.type("Next word", "face")
+    tab.focus(button)
+    press_key(tab, speller, "d", "D")
+    tab.press("enter")
+    expect logged(tab) == ["FIELD", "FACED"]
+    tab.click("Undo")
+  }
 }
