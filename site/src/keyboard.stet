@@ -6,9 +6,16 @@ import ./word { letter_of }
 
 live letters = next_letters(game.attempt, game.draft, game.session.chart.listed)
 
-// A press on a key leaves the focus in the field, so that Enter still plays the word.
+// A press on a key puts the focus in the field, so that Enter plays the word. That may scroll the
+// page, so it waits for the release, or the key could move from under the pointer.
 pub view Keyboard() {
-  <div class="keyboard" role="group" aria-label="Letters" on.mousedown={event.prevent_default()}>
+  <div
+    class="keyboard"
+    role="group"
+    aria-label="Letters"
+    on.mousedown={event.prevent_default()}
+    on.mouseup={Window.focus("word")}
+  >
     for letter in @letters { <Key letter={letter}/> }
     <button class="plain key erase" aria-label="Erase a letter" on.click={game.erase_letter()}>
       <Icon name={icons.delete}/>

@@ -155,3 +155,16 @@ test "once a letter is added or erased, Enter goes to the word, whichever button
     tab.click("Undo")
   }
 }
+
+test "a key's press counts even if the word has been scrolled out of sight" {
+  speller = each(Speller.clicking, Speller.tapping)
+  tab = open_tab("/")
+  tab.resize(360, 500)
+  tab.focus("Hint")
+  tab.scroll_by(css("main"), 0.0, -2000.0)
+  tab.scroll_by(css("main"), 0.0, 400.0)
+  field = tab.bounding_box("Next word")
+  expect field.y + field.height < 0.0
+  press_key(tab, speller, "m", "M")
+  expect draft(tab) == "M"
+}
