@@ -67,7 +67,7 @@ view Gap(gate: Gate) {
 }
 
 // The real field lies unseen over the tiles. Its caret can't be seen either, so it stays at the
-// end.
+// end. A browser would put it where the field is pressed, and select everything on a Tab.
 view Field() {
   <input
     id="word"
@@ -78,6 +78,8 @@ view Field() {
     spellcheck="false"
     value={spell(game.draft)}
     on.input={game.set_draft(value)}
+    on.focus={Window.place_caret("word", spell(game.draft))}
+    on.mousedown.prevent={Window.focus("word")}
     on.keydown={if event.key is "ArrowLeft" | "ArrowUp" | "Home" { event.prevent_default() }}
     on.keydown.escape={game.set_draft("")}
   />
