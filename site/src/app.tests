@@ -97,6 +97,13 @@ test "the help opens and closes, and keys pressed in it don't reach the word" {
   expect not tab.is_visible("Cast off") and draft(tab) == ""
 }
 
+test "on a phone, the help opens at its first line" {
+  tab = open_tab("/")
+  tab.resize(360, 700)
+  tab.click("How to play")
+  expect tab.bounding_box(css(".help h2")).y >= 0.0
+}
+
 test "the page fits a phone, with the picture and the keys on one screen" {
   tab = open_tab("/")
   tab.resize(360, 700)
