@@ -104,6 +104,20 @@ test "on a phone, the help opens at its first line" {
   expect tab.bounding_box(css(".help h2")).y >= 0.0
 }
 
+test "every dialog opens with its heading in sight, whatever the window's size" {
+  set_time_limit(120s)
+  (width, height) = each((320, 568), (740, 360), (1280, 500), (1280, 800))
+  tab = open_tab("/")
+  tab.resize(width, height)
+  for i in 0..tab.count(css("header button")) {
+    tab.click(css("header button:nth-of-type({i + 1})"))
+    frame = tab.bounding_box(css("dialog"))
+    heading = tab.bounding_box(css("dialog h2"))
+    expect 0.0 <= frame.y <= heading.y and heading.y + heading.height <= F64(height)
+    tab.press("escape")
+  }
+}
+
 test "the page fits a phone, with the picture and the keys on one screen" {
   tab = open_tab("/")
   tab.resize(360, 700)
