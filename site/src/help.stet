@@ -3,7 +3,8 @@ import widgets/dialog
 
 pub view Help(on.close) {
   <dialog.Dialog class="help" aria-label="How to play" on.close={on.close()}>
-    <h2>"How to play"</h2>
+    // Otherwise the button would get the focus, and a small screen would scroll down to it.
+    <h2 tabindex="-1" autofocus>"How to play"</h2>
     <p>"Lift the barge from the river to the summit, on as little water as you can."</p>
     <ol>
       <li>
