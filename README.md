@@ -2,7 +2,7 @@
 
 A word puzzle in a web page. A five-letter word sets the water in five lock chambers, with A lowest and Z highest. Lift a barge from the river to the summit, on as little water as you can.
 
-Type a word, or tap the letter keys, and press Enter. As you type, the picture shows what each letter costs, which gates would open and where the barge would stop. Hint gives away the best next word a letter at a time. There's a tour of twelve canals and a new one each day, and your voyages and best scores are kept in your browser.
+Type a word, or tap the letter keys, and press Enter. As you type, the picture shows what each letter costs, which gates would open and where the barge would stop. Hint gives away the best next word a letter at a time. There's a tour of twelve canals and one for each day, and your voyages and best scores are kept in your browser.
 
     stet run --watch    # serves it at http://127.0.0.1:8080, and needs Node 22.15 or later
     stet prove          # proves the claims
@@ -10,6 +10,13 @@ Type a word, or tap the letter keys, and press Enter. As you type, the picture s
     stet release        # writes the site to site/dist
 
 It's written in Stet, whose pages are experimental. It has only been tried in Chromium.
+
+## Questions for the owner
+
+- **May daily canals repeat?** There are only about 1,300, so 43 days of 2027 repeat an earlier one of that year. The first is 4 February, which is 7 January again. Fewer repeats would need a new rule from some future date, since past dates have to keep their canals.
+- **Should an earlier day's canal stay in the list?** An unfinished one outlasts midnight, but there's no way back to it once another canal is opened.
+- **Should a damaged save be reported?** If any part can't be read, such as a best with four stars, the game starts afresh without a word, and all the bests are gone. The old text is kept under `alphabet-canal-locks.unread`. A best that can be read is believed, even one that nobody could beat.
+- **Should the list come from a dictionary?** It refuses real words such as ABACI, ADZES and TITRE. A new list could change pars, and cut saved voyages short.
 
 ## The rules
 
@@ -29,7 +36,7 @@ Decided here:
 - The daily canal goes by the device's date, and a date has the same canal everywhere.
 - Saved words and bests go by a canal's id, which for a daily one is its date. So an id has to keep its canal and its spare in every later version.
 - A voyage is resumed by playing its saved words again, up to the first that's refused. Two tabs on one canal share its voyage, so a move in either shows in both.
-- A best is the least water on which a canal has been finished, with the stars that it earned then. A saved best is taken on trust, so one that's edited by hand is believed.
+- A best is the least water on which a canal has been finished, with the stars that it earned then.
 
 The list, site/src/words.txt, has about 4,600 words, with plurals and both British and American spellings. It was written for this game, and not taken from a dictionary, so some real words are missing. Changing it can change a canal's par, and cut short a saved voyage.
 
@@ -44,7 +51,7 @@ For any canal and any word list:
 - **Words.** A word is accepted exactly when it's listed, differs from the levels as they are and can be afforded, and the barge hasn't arrived. A refused word changes nothing.
 - **Par.** No voyage of listed words reaches the summit on less than par, and there's one that reaches it on exactly par. This applies whenever each gate has some word that opens it. That the built-in list always has one is only tested, for every river and summit letter.
 - **The preview.** A half-typed word never shows more cost or more progress than any way of finishing it. It shows exactly the cost of its letters and the progress that they decide.
-- **The letter keys.** A key's cost is the steps that its letter would raise. It's green exactly when that letter would take the barge further, and faded exactly when no listed word goes on that way. Once five letters are typed, all are faded, and none is green or has a cost.
+- **The letter keys.** A key's cost is the steps that its letter would raise. It's green exactly when that letter would take the barge further, and faded exactly when no listed word goes on that way. A green key may still be faded, or cost more than is left. Once five letters are typed, all are faded, and none is green or has a cost.
 - **Stars.** Three are for at most a quarter of the spare, and two for at most half, and the limits in the logbook agree. Using less water never earns fewer.
 
 For the game on the page, with the built-in list:
@@ -59,8 +66,10 @@ For the game on the page, with the built-in list:
 ## What's only tested
 
 - **Which canal an id has.** The tour's canals, spares and pars are written out in atlas.tests, which also pins the canal of every date from 2026 to 2045, and a week's pars.
+- **The word list:** that it has just the words of words.txt.
 - **The device's date,** in time zones on both sides of UTC, and across midnight.
-- **The handlers:** that each control makes the right move, opens the right canal and saves. Two tabs are compared with a plain model as they take turns to play, undo, restart, choose and reload. Storage that's full or damaged has tests too. The browser has no lock, so two tabs that save within a few milliseconds could lose one change.
+- **The handlers:** that each control makes the right move, opens the right canal and saves. Two tabs are compared with a plain model as they take turns to play, undo, restart, choose and reload. Storage that's full or damaged has tests too. The browser has no lock, so two tabs that save within a few milliseconds could lose one change. If a tab's save fails and another tab then saves, the first can't save until it's reloaded. It says that it couldn't save.
+- **Spelling:** that letters go at the end of the word however it was clicked or tabbed to, and that Enter then plays it.
 - **The drawn barge** never gets ahead of the real one, and always catches up. That's checked after each event in the page tests.
 - **What's on the screen:** the picture, the figures, the messages, the keys and fitting a phone. Page tests read these back and compare them with answers worked out by hand.
 
