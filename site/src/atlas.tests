@@ -108,3 +108,12 @@ test "a month of days has a month of different canals" {
   first = time.Date { year: 2027, month: 1, day: 1 }
   expect Set.of(first.through(first.with_day(31)).map(day => daily(day).canal)).size == 31
 }
+
+fn canal_of(id: Str) -> Canal { find(id)?.canal else panic("not a date") }
+
+test "days that used to repeat a recent canal have one of their own" {
+  (earlier, later) =
+    each(("2027-01-07", "2027-02-04"), ("2027-07-25", "2027-07-29"), ("2027-12-03", "2027-12-08"))
+
+  expect canal_of(later) != canal_of(earlier)
+}
