@@ -84,6 +84,13 @@ pub proof fn daily_needs_a_lift(day: time.Date, voyage: Voyage) {
   top_chamber_is_paid_for(voyage, voyage.moves.size)
 }
 
+// Someone who plays daily isn't set a canal that they've had in the last year.
+pub proof fn daily_is_new(day: time.Date, earlier: time.Date) {
+  require day.day_number() >= time.Date { year: 2027, month: 2, day: 1 }.day_number()
+  require 1 <= day.day_number() - earlier.day_number() <= 365
+  claim if daily(day) returns puzzle and daily(earlier) returns had { puzzle.canal != had.canal }
+}
+
 // The barge has to start behind a shut gate, and the top chamber has to need a real lift, or some
 // days could be sailed on no water at all.
 fn is_worth_playing(canal: Canal) -> Bool {
