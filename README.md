@@ -13,7 +13,6 @@ It's written in Stet, whose pages are experimental. It has only been tried in Ch
 
 ## Questions for the owner
 
-- **May daily canals repeat?** There are only about 1,300, so 43 days of 2027 repeat an earlier one of that year. The first is 4 February, which is 7 January again. Fewer repeats would need a new rule from some future date, since past dates have to keep their canals.
 - **Should an earlier day's canal stay in the list?** An unfinished one outlasts midnight, but there's no way back to it once another canal is opened.
 - **Should a damaged save be reported?** If any part can't be read, such as a best with four stars, the game starts afresh without a word, and all the bests are gone. The old text is kept under `alphabet-canal-locks.unread`. A best that can be read is believed, even one that nobody could beat.
 - **Should the list come from a dictionary?** It refuses real words such as ABACI, ADZES and TITRE. A new list could change pars, and cut saved voyages short.
@@ -34,6 +33,7 @@ Decided here:
 - A word may change any number of letters, and may be played again later. One that leaves the barge where it is still costs its water. One that needs more than is left, or is already set, is refused.
 - Undo takes a word back altogether, with its levels, its water and the barge's move. Undo and hints cost no stars.
 - The daily canal goes by the device's date, and a date has the same canal everywhere.
+- From 1 February 2027 on, no daily canal is one that was set in the 365 days before, and none has the first word of the day before. Two canals are the same when their river, first word, summit and posted difference all agree. The days go round a shuffled list of 1,300, which starts again in August 2030. Earlier dates each drew their own canal, so some of those repeat.
 - Saved words and bests go by a canal's id, which for a daily one is its date. So an id has to keep its canal and its spare in every later version.
 - A voyage is resumed by playing its saved words again, up to the first that's refused. Two tabs on one canal share its voyage, so a move in either shows in both.
 - A best is the least water on which a canal has been finished, with the stars that it earned then.
@@ -61,11 +61,11 @@ For the game on the page, with the built-in list:
 - **Hints.** There's one unless the barge has arrived or is stranded. Its word would be accepted, moves the barge and begins a cheapest way to finish. It's given away one letter beyond what the draft has right.
 - **Recording.** A best changes exactly when a voyage has arrived, and there's no best yet or it used less water. It's then that voyage's water and stars, and so is never under par. Other canals' words and bests are left alone.
 - **Resuming.** Whatever words were saved, they're played in order by the same rules, up to the first that can't be. A voyage that's recorded and then resumed comes back whole. The trip through JSON and the browser's storage is only tested.
-- **Canals.** An id finds only the puzzle with that id. Every daily canal has 24 to spare, climbs from a shut gate, and can't be finished on less than 8 steps of water.
+- **Canals.** An id finds only the puzzle with that id. Every daily canal has 24 to spare, climbs from a shut gate, and can't be finished on less than 8 steps of water. From 1 February 2027 on, each date's canal differs from that of each of the 365 dates before it.
 
 ## What's only tested
 
-- **Which canal an id has.** The tour's canals, spares and pars are written out in atlas.tests, which also pins the canal of every date from 2026 to 2045, and a week's pars.
+- **Which canal an id has.** The tour's canals, spares and pars are written out in atlas.tests, which also pins the canal of every date from 2007 to 2045, and a week's pars. It also checks that from February 2027 the first word changes every day, and that each week is varied.
 - **The word list:** that it has just the words of words.txt.
 - **The device's date,** in time zones on both sides of UTC, and across midnight.
 - **The handlers:** that each control makes the right move, opens the right canal and saves. Two tabs are compared with a plain model as they take turns to play, undo, restart, choose and reload. Storage that's full or damaged has tests too. The browser has no lock, so two tabs that save within a few milliseconds could lose one change. If a tab's save fails and another tab then saves, the first can't save until it's reloaded. It says that it couldn't save.
@@ -85,7 +85,7 @@ All of it is in site/src.
 | chart, pilot | The cheapest route, the reservoir, hints, and the proofs about par |
 | session, progress | A puzzle with its chart and voyage, and what's saved of it |
 | sketch, rating, advice | The preview's sums, the marks on the keys, stars and messages |
-| lexicon, atlas | The word list and the canals |
+| lexicon, atlas, rota | The word list, the canals, and which one each date has |
 | game | The page's state |
 | scene, scenery, reservoir, preview, effects, geometry | The SVG picture |
 | app, entry, keyboard, logbook, route, stars, arrival, picker, help | The HTML round it |

@@ -1,9 +1,9 @@
 // The canals that can be played.
-import random
 import time
 import ./canal { Canal, river }
 import ./chart { Chart }
 import ./lexicon
+import ./rota { Rota }
 import ./voyage { Voyage, top_chamber_is_paid_for }
 import ./word { Level, level_of }
 
@@ -48,11 +48,8 @@ pub fn find(id: Str) -> Puzzle? {
   tour.first_where(puzzle => puzzle.id == id)
 }
 
-const daily_words: List<Text> = [
-  "alder", "barge", "beech", "brook", "cargo", "chalk", "cloud", "crags", "ducks", "ferry", "frost",
-  "hedge", "heron", "hills", "locks", "marsh", "moors", "otter", "ridge", "river", "ropes", "stone",
-  "trout", "water", "weirs", "wheat",
-]
+// This is dealt when the page is built, so a far date takes no longer than a near one.
+const daily_rota = Rota.deal()
 
 // Everyone gets the same canal on the same date.
 pub fn daily(day: time.Date) -> Puzzle {
@@ -60,19 +57,7 @@ pub fn daily(day: time.Date) -> Puzzle {
   claim result.canal.first_stop() == river and result.canal.river_level < result.canal.summit_level
   claim result.canal.first_word.levels[4] + 8 <= result.canal.summit_level - result.canal.posted
 
-  var rng = random.new(day.day_number())
-  loop {
-    canal = Canal {
-      river_level: 3 + rng.below(12),
-      first_word: lexicon.known(daily_words[rng.below(daily_words.size)]),
-      summit_level: 18 + rng.below(8),
-      posted: 2 + rng.below(2),
-    }
-
-    if is_worth_playing(canal) {
-      return Puzzle { id: "{day}", title: "Daily, {day}", canal, spare: 24 }
-    }
-  }
+  Puzzle { id: "{day}", title: "Daily, {day}", canal: daily_rota.canal_on(day), spare: 24 }
 }
 
 // No day's canal can be sailed on next to no water.
@@ -89,13 +74,6 @@ pub proof fn daily_is_new(day: time.Date, earlier: time.Date) {
   require day.day_number() >= time.Date { year: 2027, month: 2, day: 1 }.day_number()
   require 1 <= day.day_number() - earlier.day_number() <= 365
   claim if daily(day) returns puzzle and daily(earlier) returns had { puzzle.canal != had.canal }
-}
-
-// The barge has to start behind a shut gate, and the top chamber has to need a real lift, or some
-// days could be sailed on no water at all.
-fn is_worth_playing(canal: Canal) -> Bool {
-  canal.first_stop() == river
-    and canal.summit_level - canal.posted - canal.first_word.levels[4] >= 8
 }
 
 // The canal that follows this one on the tour, if there is one.

@@ -39,7 +39,7 @@ test "a date has the same canal in every time zone, with par and 24 to spare" {
   set_time_limit(120s)
   tab = open_in(each("America/Los_Angeles", "Asia/Tokyo"))
   choose(tab, "Daily, 2027-03-01")
-  expect levels(tab) == "NRIDGEY" and figures(tab) == "0 45 21"
+  expect levels(tab) == "DHEDGEX" and figures(tab) == "0 45 21"
   expect tab.is_visible("A gate opens when the letters beside it are at most 2 apart.")
   expect tab.texts(css(".targets li")) == ["up to 27", "up to 33", "up to 45"]
 }
@@ -49,13 +49,13 @@ test "a day's words stay with their date, and the next day begins afresh" {
   tab = open_in("Pacific/Honolulu")
   choose(tab, "Daily, 2027-02-28")
 
-  // From CLOUD, only the first letter rises, by 5.
-  play(tab, "hiked")
+  // From STONE, only the fourth letter rises, by 8.
+  play(tab, "stove")
   wait(1h)
   tab.reload()
-  expect levels(tab) == "IHIKEDW" and figures(tab) == "5 40 21"
+  expect levels(tab) == "MSTOVEZ" and figures(tab) == "8 36 20"
   choose(tab, "Daily, 2027-03-01")
-  expect levels(tab) == "NRIDGEY" and logged(tab).is_empty()
+  expect levels(tab) == "DHEDGEX" and logged(tab).is_empty()
   saved = tab.stored(:local, "alphabet-canal-locks") else ""
-  expect saved.contains(`"2027-02-28":["HIKED"]`)
+  expect saved.contains(`"2027-02-28":["STOVE"]`)
 }

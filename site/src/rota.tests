@@ -1,0 +1,1 @@
+expect daily_words.all(text => lexicon.words.has(lexicon.known(text)))
