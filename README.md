@@ -13,7 +13,6 @@ It's written in Stet, whose pages are experimental. It has only been tried in Ch
 
 ## Questions for the owner
 
-- **Should an earlier day's canal stay in the list?** An unfinished one outlasts midnight, but there's no way back to it once another canal is opened.
 - **Should a damaged save be reported?** If any part can't be read, such as a best with four stars, the game starts afresh without a word, and all the bests are gone. The old text is kept under `alphabet-canal-locks.unread`. A best that can be read is believed, even one that nobody could beat.
 - **Should the list come from a dictionary?** It refuses real words such as ABACI, ADZES and TITRE. A new list could change pars, and cut saved voyages short.
 
@@ -34,6 +33,7 @@ Decided here:
 - Undo takes a word back altogether, with its levels, its water and the barge's move. Undo and hints cost no stars.
 - The daily canal goes by the device's date, and a date has the same canal everywhere.
 - From 1 February 2027 on, no daily canal is one that was set in the 365 days before, and none has the first word of the day before. Two canals are the same when their river, first word, summit and posted difference all agree. The days go round a shuffled list of 1,300, which starts again in August 2030. Earlier dates each drew their own canal, so some of those repeat.
+- Below the tour, Canals lists under "Earlier days" each daily before today that has a saved word or a best, newest first. It's played and scored as on its own day, and the tally counts only the tour's 36 stars. A day whose words have all been taken back, and that has no best, leaves the list.
 - Saved words and bests go by a canal's id, which for a daily one is its date. So an id has to keep its canal and its spare in every later version.
 - A voyage is resumed by playing its saved words again, up to the first that's refused. Two tabs on one canal share its voyage, so a move in either shows in both.
 - A best is the least water on which a canal has been finished, with the stars that it earned then.
@@ -61,6 +61,7 @@ For the game on the page, with the built-in list:
 - **Hints.** There's one unless the barge has arrived or is stranded. Its word would be accepted, moves the barge and begins a cheapest way to finish. It's given away one letter beyond what the draft has right.
 - **Recording.** A best changes exactly when a voyage has arrived, and there's no best yet or it used less water. It's then that voyage's water and stars, and so is never under par. Other canals' words and bests are left alone.
 - **Resuming.** Whatever words were saved, they're played in order by the same rules, up to the first that can't be. A voyage that's recorded and then resumed comes back whole. The trip through JSON and the browser's storage is only tested.
+- **Earlier days.** The days that are found in a save are exactly those before today that have a saved word or a best, each once, newest first. That Canals draws them and opens them is only tested.
 - **Canals.** An id finds only the puzzle with that id. Every daily canal has 24 to spare, climbs from a shut gate, and can't be finished on less than 8 steps of water. From 1 February 2027 on, each date's canal differs from that of each of the 365 dates before it.
 
 ## What's only tested
@@ -69,6 +70,7 @@ For the game on the page, with the built-in list:
 - **The word list:** that it has just the words of words.txt.
 - **The device's date,** in time zones on both sides of UTC, and across midnight.
 - **The handlers:** that each control makes the right move, opens the right canal and saves. Two tabs are compared with a plain model as they take turns to play, undo, restart, choose and reload. Storage that's full or damaged has tests too. The browser has no lock, so two tabs that save within a few milliseconds could lose one change. If a tab's save fails and another tab then saves, the first can't save until it's reloaded. It says that it couldn't save.
+- **A year of earlier days:** that it moves no other canal, that only the days near the screen are drawn, and that scrolling reaches them all, on a phone too.
 - **Spelling:** that letters go at the end of the word however it was clicked or tabbed to, and that Enter then plays it.
 - **The drawn barge** never gets ahead of the real one, and always catches up. That's checked after each event in the page tests.
 - **What's on the screen:** the picture, the figures, the messages, the keys and fitting a phone. Page tests read these back and compare them with answers worked out by hand.

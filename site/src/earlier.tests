@@ -1,6 +1,7 @@
 // Earlier days in Canals. The page's clock starts on 1 March 2027.
 import random
-import test_tabs { BrowserTab, css, open_blank_tab, wait }
+import test_tabs { BrowserTab, css, open_blank_tab, open_tab, wait }
+import time
 import ./helpers { barge_is_at, choose, figures, levels, logged, play, stars }
 
 with test_tabs
@@ -80,4 +81,84 @@ test "every daily up to today that has a saved word or a best can be opened, and
     expect logged(tab).join("") == if trace is :begun | :begun_again { "ADDED" } else { "" }
     tab.click("Canals")
   }
+}
+
+test "a day that was finished and tried again is listed with its best, above an older one" {
+  set_time_limit(120s)
+  tab = open_with(`{"current":"2027-01-08","words":{"2027-01-07":["MEDIC"]}}`)
+  for word in ["eagle", "cadge", "caber"] { play(tab, word) }
+  tab.click("Try again")
+  choose(tab, "First Lift")
+  tab.click("Canals")
+  expect earlier(tab) == ["Daily, 2027-01-08", "Daily, 2027-01-07"]
+  expect tab.texts(css(".earlier .terms")) == ["H up to U, gates ≤3", "O up to W, gates ≤2"]
+  expect stars(tab, "[aria-label='Daily, 2027-01-08']") == "3 of 3 stars"
+  expect tab.texts(css(".best")) == ["best 13"]
+  tab.click("Daily, 2027-01-08")
+  expect levels(tab) == "HMARSHU" and logged(tab).is_empty() and tab.is_focused("Next word")
+}
+
+test "today's daily becomes an earlier day at midnight, but only if it was played" {
+  set_time_limit(120s)
+  is_played = each(true, false)
+  tab = open_with("\{}")
+  choose(tab, "Daily, 2027-03-01")
+  if is_played { play(tab, "added") }
+  tab.click("Canals")
+  expect tab.count("Daily, 2027-03-01") == 1 and not tab.is_visible("Earlier days")
+  tab.click("First Lift")
+  wait(24h)
+  tab.click("Canals")
+  expect tab.texts(css(".today b")) == ["Daily, 2027-03-02"]
+  expect tab.is_visible("Earlier days") == is_played
+  expect earlier(tab).join("") == if is_played { "Daily, 2027-03-01" } else { "" }
+}
+
+// The 365 days before the page's first, newest first.
+const year: List<Text> = time.Date { year: 2026, month: 3, day: 1 }.through(time.Date {
+  year: 2027,
+  month: 2,
+  day: 28,
+})
+  .reversed()
+  .map(day => "{day}")
+
+fn open_after_a_year(width: Int, height: Int) -> BrowserTab {
+  tab = open_with(save_of(year.map(id => (id, Trace.begun_again))))
+  tab.resize(width, height)
+  tab.click("Canals")
+  tab
+}
+
+test "a year of earlier days moves no other canal, and few of them are drawn at first" {
+  set_time_limit(300s)
+  (width, height) = each((320, 568), (390, 844), (600, 960), (1280, 800), (1920, 1200))
+  others = css(".today .choice, dialog > .canals .choice")
+  fresh = open_tab("/", browser: "another")
+  fresh.resize(width, height)
+  fresh.click("Canals")
+  tab = open_after_a_year(width, height)
+  wait(1s)
+  expect tab.count(others) == 13 and tab.bounding_boxes(others) == fresh.bounding_boxes(others)
+  expect tab.is_visible("Earlier days") and earlier(tab).size <= 60
+  frame = tab.bounding_box(css("dialog"))
+  expect frame.y + frame.height <= F64(height) and not tab.overflows_horizontally(css("dialog"))
+  one_line = tab.bounding_box(css("[aria-label='First Lift'] b")).height
+  expect tab.bounding_boxes(css(".earlier b")).all(title => title.height <= one_line + 2.0)
+}
+
+test "scrolling through a year of earlier days passes each in turn, and the oldest can be opened" {
+  set_time_limit(300s)
+  (width, height) = each((360, 700), (1280, 800))
+  tab = open_after_a_year(width, height)
+  var seen = Set<Text>()
+  for _ in 0..100 {
+    for title in earlier(tab) { seen.add(title) }
+    if seen.size == year.size { break }
+    tab.scroll_by(css("dialog"), 0.0, F64(height))
+  }
+
+  expect seen.keys() == year.map(id => "Daily, {id}")
+  tab.click("Daily, 2026-03-01")
+  expect logged(tab) == ["ADDED"]
 }

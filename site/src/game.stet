@@ -1,5 +1,6 @@
 // The canal that's being played, and the word that's being typed.
 import storage
+import time
 import ./atlas { Puzzle }
 import ./canal { Place }
 import ./pilot
@@ -13,6 +14,10 @@ const sail_time = 450ms
 
 live saved = storage.slot("alphabet-canal-locks", Progress(), on.outside_change: follow_other_tab())
 pub live bests = @saved.value.bests
+
+pub fn days_played_before(today: time.Date) -> List<time.Date> {
+  @saved.value.days_played_before(today)
+}
 
 pub var session = @saved.value.resume(atlas.find(@saved.value.current) else atlas.tour[0])
 

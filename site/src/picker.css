@@ -1,10 +1,27 @@
-.picker { width: 50rem; max-width: calc(100vw - 1.5rem); background: var(--panel) }
+/* Its top is fixed, so that earlier days make it grow downward and don't move the other canals. */
+.picker {
+  --top: 1rem;
+  width: 50rem;
+  max-width: calc(100vw - 1.5rem);
+  max-height: calc(100dvh - var(--top) - 1rem);
+  margin-top: var(--top);
+  background: var(--panel);
+}
+
+/* With the tour in four columns, it's about 37rem high without them. This centers that much. */
+@media (min-width: 44rem) {
+  .picker { --top: max(1rem, 50dvh - 18.5rem) }
+}
 
 .heading { display: flex; align-items: center; gap: 0.8rem }
 h2 { margin: 0 auto 0 0 }
 .tally { margin: 0; color: var(--muted-foreground) }
 
 .canals { display: grid; grid-template-columns: repeat(auto-fill, minmax(9.25rem, 1fr)); gap: 0.6rem }
+
+h3 { margin: 0; font-size: 1rem }
+.earlier .canals { padding-top: 0.6rem }
+.earlier b { font-size: 0.9em }  /* Or a narrow card would break the date in two. */
 
 .choice {
   display: grid;

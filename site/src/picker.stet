@@ -1,6 +1,7 @@
 // The dialog in which a canal is chosen.
 import icons { Icon }
 import locale
+import time
 import widgets/dialog
 import ./atlas { Puzzle }
 import ./canal { Canal, river, summit }
@@ -29,7 +30,26 @@ pub view Picker(on.close) {
         <Choice puzzle={puzzle} on.choose={on.close()}/>
       }
     </div>
+    if @today is some(day) { <EarlierDays today={day} on.choose={on.close()}/> }
   </dialog.Dialog>
+}
+
+view EarlierDays(today: time.Date, on.choose) {
+  days = game.days_played_before(today)
+
+  if days.is_empty() { return }
+
+  <section class="earlier">
+    <h3>"Earlier days"</h3>
+    // Only the dozens near the screen are drawn. A dozen fills its rows, in one to four columns.
+    for i, dozen in days.chunks(12) key i row_height 400 {
+      <div class="canals">
+        for day in dozen key day {
+          <Choice puzzle={atlas.daily(day)} on.choose={on.choose()}/>
+        }
+      </div>
+    }
+  </section>
 }
 
 fn stars_of(puzzle: Puzzle) -> Int { game.bests.get(puzzle.id)?.stars else 0 }

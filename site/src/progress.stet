@@ -1,5 +1,6 @@
 // What's kept in the browser between visits.
 import json { Json }
+import time
 import ./atlas { Puzzle }
 import ./chart { par_goes_by_the_canal }
 import ./lexicon
@@ -60,6 +61,62 @@ pub fn Progress.record(edit self, session: Session) {
 // Whether the words that are saved for a session's canal are just those that it has played.
 pub fn Progress.has_words_of(self, session: Session) -> Bool {
   (@words.get(session.puzzle.id) else []) == session.voyage.moves.map(move => move.word.text())
+}
+
+// The days before today whose canals have a saved word or a best, newest first.
+pub fn Progress.days_played_before(self, today: time.Date) -> List<time.Date> {
+  claim every day: time.Date { result.has(day) == (day < today and @is_played("{day}")) }
+  claim every i in 1..result.size { result[i - 1] > result[i] }
+
+  ids = @words.keys() + @bests.keys()
+  var days = Set<time.Date>()
+  for at, id in ids {
+    invariant every day in days { day < today and @is_played("{day}") }
+    invariant every done in ids[..at] {
+      if time.Date.parse(done) is some(day) and day < today and @is_played(done) { days.has(day) }
+    }
+
+    if time.Date.parse(id) is some(day) and day < today and @is_played(id) { days.add(day) }
+  }
+
+  prove every id: Text {
+    if @is_played(id) { ids.has(id) }
+  }
+
+  prove every id: Text {
+    if time.Date.parse(id) is some(day) and day < today and @is_played(id) { days.has(day) }
+  }
+
+  prove every day: time.Date { time.Date.parse("{day}") == day } by {
+    time.date_text_round_trip(day, "{day}")
+  }
+
+  prove every day: time.Date {
+    if day < today and @is_played("{day}") { days.has(day) }
+  }
+
+  spec found = days.keys()
+  prove every day in days { found.has(day) }
+  prove found.all_distinct(day => day)
+  newest_first = days.keys().sorted_by(day => -day.day_number())
+  prove every day in found { newest_first.has(day) }
+  proof permutation_distinct(found, newest_first, day => day)
+  prove every i in 1..newest_first.size { newest_first[i - 1] != newest_first[i] }
+  prove every i in 1..newest_first.size {
+    newest_first[i - 1].day_number() >= newest_first[i].day_number()
+  }
+
+  prove every i in 1..newest_first.size { newest_first[i - 1] > newest_first[i] } by {
+    time.epoch_day_round_trip(newest_first[i - 1])
+    time.epoch_day_round_trip(newest_first[i])
+  }
+
+  newest_first
+}
+
+// Opening a canal saves an empty list of words, which doesn't count.
+fn Progress.is_played(self, id: Str) -> Bool {
+  @bests.has(id) or not (@words.get(id) else []).is_empty()
 }
 
 // Plays the saved words again, up to the first one that's refused. What comes back is a Session, so
