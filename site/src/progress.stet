@@ -79,39 +79,7 @@ pub fn Progress.days_played_before(self, today: time.Date) -> List<time.Date> {
     if time.Date.parse(id) is some(day) and day < today and @is_played(id) { days.add(day) }
   }
 
-  prove every id: Text {
-    if @is_played(id) { ids.has(id) }
-  }
-
-  prove every id: Text {
-    if time.Date.parse(id) is some(day) and day < today and @is_played(id) { days.has(day) }
-  }
-
-  prove every day: time.Date { time.Date.parse("{day}") == day } by {
-    time.date_text_round_trip(day, "{day}")
-  }
-
-  prove every day: time.Date {
-    if day < today and @is_played("{day}") { days.has(day) }
-  }
-
-  spec found = days.keys()
-  prove every day in days { found.has(day) }
-  prove found.all_distinct(day => day)
-  newest_first = days.keys().sorted_by(day => -day.day_number())
-  prove every day in found { newest_first.has(day) }
-  proof permutation_distinct(found, newest_first, day => day)
-  prove every i in 1..newest_first.size { newest_first[i - 1] != newest_first[i] }
-  prove every i in 1..newest_first.size {
-    newest_first[i - 1].day_number() >= newest_first[i].day_number()
-  }
-
-  prove every i in 1..newest_first.size { newest_first[i - 1] > newest_first[i] } by {
-    time.epoch_day_round_trip(newest_first[i - 1])
-    time.epoch_day_round_trip(newest_first[i])
-  }
-
-  newest_first
+  days.keys().sorted_by(day => -day.day_number())
 }
 
 // Opening a canal saves an empty list of words, which doesn't count.

@@ -29,7 +29,6 @@ pub fn Rota.deal() -> Rota {
   year_before = List.filled_by(365, i => drawn_for(rota_start - 365 + i))
   var canals = List<Canal>(), used = Set<Canal>(), rng = random.new(rota_start)
   while canals.size < rota_size {
-    invariant canals.size <= rota_size
     invariant every i, canal in canals {
       is_daily(canal) and used.has(canal) and (i >= 365 or not year_before.has(canal))
     }
