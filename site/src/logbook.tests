@@ -1,5 +1,5 @@
 // The first canal begins at CANAL. Its par is 11, and it has 40 to spare.
-import test_tabs { css, open_tab, wait }
+import test_tabs { BrowserTab, css, open_tab, wait }
 import ./helpers { barge_is_at, draft, figures, levels, logged, play, remark }
 
 with test_tabs
@@ -46,4 +46,29 @@ test "a player is told when the water that's left can't finish the voyage" {
   tab.click("Undo")
   expect tab.count(css(".actions .primary")) == 0
   expect remark(tab).starts_with("To open the next gate")
+}
+
+// These draw 27 in all, and leave the barge short of the summit.
+const dozen: List<Text> = [
+  "BANAL", "CABAL", "ABACK", "BEACH", "ADAGE", "ADDED", "CEDED", "EBBED", "FACED", "FADED", "BADGE",
+  "CADGE",
+]
+
+// Whether the whole of a row lies inside the box that scrolls.
+fn shows_row(tab: BrowserTab, number: Int) -> Bool {
+  frame = tab.bounding_box(css(".words"))
+  row = tab.bounding_box(css(".words .route li:nth-child({number})"))
+  frame.y - 0.5 <= row.y and row.y + row.height <= frame.y + frame.height + 0.5
+}
+
+test "the twelfth word is in sight, and so is the eleventh after an undo" {
+  set_time_limit(120s)
+  tab = open_tab("/")
+  tab.resize(1280, 800)
+  for word in dozen { play(tab, word) }
+  expect logged(tab) == dozen and figures(tab) == "27 24 11" and shows_row(tab, 12)
+  tab.reload()
+  expect shows_row(tab, 12)
+  tab.click("Undo")
+  expect logged(tab) == dozen[..11] and figures(tab) == "26 25 11" and shows_row(tab, 11)
 }
