@@ -1,17 +1,10 @@
 // Earlier days in Canals. The page's clock starts on 1 March 2027.
 import random
-import test_tabs { BrowserTab, css, open_blank_tab, open_tab, wait }
+import test_tabs { BrowserTab, css, open_tab, wait }
 import time
-import ./helpers { barge_is_at, choose, figures, levels, logged, play, stars }
+import ./helpers { barge_is_at, choose, figures, levels, logged, open_with, play, stars }
 
 with test_tabs
-
-fn open_with(save: Str) -> BrowserTab {
-  tab = open_blank_tab()
-  tab.store(:local, "alphabet-canal-locks", save)
-  tab.visit("/")
-  tab
-}
 
 fn earlier(tab: BrowserTab) -> List<Text> { tab.texts(css(".earlier .choice b")) }
 

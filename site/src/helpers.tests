@@ -1,4 +1,12 @@
-import test_tabs { BrowserTab, css, wait }
+import test_tabs { BrowserTab, css, open_blank_tab, wait }
+
+// Opens the page in a browser that already has this saved.
+pub fn open_with(save: Str) -> BrowserTab {
+  tab = open_blank_tab()
+  tab.store(:local, "alphabet-canal-locks", save)
+  tab.visit("/")
+  tab
+}
 
 // Enters a word, and waits for the barge to stop.
 pub fn play(tab: BrowserTab, word: Str) {

@@ -1,6 +1,6 @@
 // The first canal begins at CANAL. Its par is 11, and it has 40 to spare.
 import test_tabs { BrowserTab, css, open_tab, wait }
-import ./helpers { barge_is_at, draft, figures, levels, logged, play, remark }
+import ./helpers { barge_is_at, choose, draft, figures, levels, logged, open_with, play, remark }
 
 with test_tabs
 
@@ -71,4 +71,57 @@ test "the twelfth word is in sight, and so is the eleventh after an undo" {
   expect shows_row(tab, 12)
   tab.click("Undo")
   expect logged(tab) == dozen[..11] and figures(tab) == "26 25 11" and shows_row(tab, 11)
+}
+
+// Two canals, each with these 29 words and then `last`. They cost little, and finish neither.
+fn long_save(last: Str) -> Text {
+  words = "[" + `"FACED","FADED",`.repeat(14) + `"FACED",` + last + "]"
+  `{"current":"first_lift","words":{"first_lift":` + words + `,"otter_holt":` + words + "}}"
+}
+
+fn page_top(tab: BrowserTab) -> F64 { tab.bounding_box(css("main")).y }
+
+// Each way in which the logbook's newest word can change, and how many words there then are.
+table Change    | words: Int {
+  word          | 31
+  undo          | 30
+  word_there    | 31
+  undo_there    | 30
+  swapped_there | 30
+  canal         | 30
+  canal_back    | 30
+  reload        | 30
+  arrival       | 31
+}
+
+// "There" is another tab. The page is too high for the first window, and scrolls too.
+test "however far back it was scrolled, each change shows the newest word, and the page stays still" {
+  set_time_limit(300s)
+  (width, height) = each((1000, 450), (1280, 800), (1920, 1080))
+  tab = open_with(long_save(`"FADED"`))
+  tab.resize(width, height)
+  for change in Change.all {
+    tab.scroll_by(css(".words"), 0.0, -2000.0)
+    tab.type("Next word", "ab")
+    expect shows_row(tab, 1) and not shows_row(tab, 30)
+    tab.scroll_by(css(".board"), 0.0, 2000.0)
+    top = page_top(tab)
+    match change {
+      :word => play(tab, "faced")
+      :undo => tab.click("Undo")
+      :word_there => tab.store(:local, "alphabet-canal-locks", long_save(`"FADED","FACED"`))
+      :undo_there => tab.store(:local, "alphabet-canal-locks", long_save(`"FADED"`))
+      :swapped_there => tab.store(:local, "alphabet-canal-locks", long_save(`"CEDED"`))
+      :canal => choose(tab, "Otter Holt")
+      :canal_back => choose(tab, "First Lift")
+      :reload => tab.reload()
+      :arrival => play(tab, "cabal")
+    }
+
+    expect logged(tab).size == change.words and shows_row(tab, change.words)
+    if change != :arrival { expect tab.is_focused("Next word") }
+
+    // To reach Canals or to reload is to move the page oneself.
+    if change is not (:canal | :canal_back | :reload) { expect page_top(tab) == top }
+  }
 }
