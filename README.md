@@ -36,6 +36,7 @@ Decided here:
 - Below the tour, Canals lists under "Earlier days" each daily before today that has a saved word or a best, newest first. It's played and scored as on its own day, and the tally counts only the tour's 36 stars. A day whose words have all been taken back, and that has no best, leaves the list.
 - Saved words and bests go by a canal's id, which for a daily one is its date. So an id has to keep its canal and its spare in every later version.
 - A voyage is resumed by playing its saved words again, up to the first that's refused. Two tabs on one canal share its voyage, so a move in either shows in both.
+- Where the logbook scrolls by itself, it returns to its newest word whenever the voyage or the canal changes. Until then it stays where the player has scrolled it.
 - A best is the least water on which a canal has been finished, with the stars that it earned then.
 
 The list, site/src/words.txt, has about 4,600 words, with plurals and both British and American spellings. It was written for this game, and not taken from a dictionary, so some real words are missing. Changing it can change a canal's par, and cut short a saved voyage.
@@ -71,6 +72,7 @@ For the game on the page, with the built-in list:
 - **The device's date,** in time zones on both sides of UTC, and across midnight.
 - **The handlers:** that each control makes the right move, opens the right canal and saves. Two tabs are compared with a plain model as they take turns to play, undo, restart, choose and reload. Storage that's full or damaged has tests too. The browser has no lock, so two tabs that save within a few milliseconds could lose one change. If a tab's save fails and another tab then saves, the first can't save until it's reloaded. It says that it couldn't save.
 - **A year of earlier days:** that it moves no other canal, that only the days near the screen are drawn, and that scrolling reaches them all, on a phone too.
+- **The logbook's newest word:** that it's in sight after each kind of change, in three sizes of window, while the page and the focus stay put.
 - **Spelling:** that letters go at the end of the word however it was clicked or tabbed to, and that Enter then plays it.
 - **The drawn barge** never gets ahead of the real one, and always catches up. That's checked after each event in the page tests.
 - **What's on the screen:** the picture, the figures, the messages, the keys and fitting a phone. Page tests read these back and compare them with answers worked out by hand.

@@ -27,6 +27,9 @@ pub live par = @session.chart.par()
 pub live stars = @session.stars()
 pub live is_stranded = @session.is_stranded()
 
+// How often the voyage has changed. Its length wouldn't do, since another may have as many words.
+pub var change_count = 0
+
 pub var draft: Draft = []
 pub live outlook = Sketch.of(@attempt, @draft)
 
@@ -60,6 +63,7 @@ pub fn submit() {
   typed = Word.of(@draft) else return refuse()
   @session.play(typed) catch _ { return refuse() }
   save()
+  @change_count += 1
   set_draft("")
   sail(from)
 }
@@ -109,6 +113,7 @@ fn follow_other_tab() {
 
 // Brings the screen straight to the voyage as it now stands, ready for a new word.
 fn settle() {
+  @change_count += 1
   sail.stop()
   @is_filling = false
   @shown_barge = @attempt.barge()

@@ -46,8 +46,9 @@ dd { margin: 0; font: 700 1.7rem/1.2 var(--font-heading) }
 .targets li { display: grid; justify-items: center; gap: 2px; margin: 0 }
 .missed { opacity: 0.45; text-decoration: line-through }
 
-/* A long log scrolls, and doesn't stretch the board beside it. */
-.words { flex: 1 1 0; min-height: 6rem; overflow-y: auto }
+/* A long log scrolls, and doesn't stretch the board beside it. It scrolls by whole pixels, which
+   without the padding could shave its last row. */
+.words { flex: 1 1 0; min-height: 6rem; padding-bottom: 2px; overflow-y: auto }
 .orders { display: grid; gap: 0.5rem; margin: 0; padding-left: 1.1rem }
 .orders li { margin: 0 }
 h3 { margin: 0 0 0.5rem; font-size: 1rem }

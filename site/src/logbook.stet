@@ -32,14 +32,15 @@ pub view Logbook() {
         <li class.missed={game.attempt.spent() > limit}><StarRow count={stars}/>"up to {limit}"</li>
       }
     </ul>
-    <div class="words">
-      if is_fresh {
-        <Orders/>
-      } else {
+    if is_fresh {
+      <div class="words"><Orders/></div>
+    } else {
+      // The player can scroll back, and any change to the voyage returns to the newest word.
+      <div class="words" follow={game.change_count}>
         <h3>"Logbook"</h3>
         <Route voyage={game.attempt}/>
-      }
-    </div>
+      </div>
+    }
     <div class="actions">
       <button disabled={not game.can_hint} on.click={game.take_hint()}>
         <Icon name={icons.lightbulb}/>"Hint"

@@ -58,7 +58,7 @@ const dozen: List<Text> = [
 fn shows_row(tab: BrowserTab, number: Int) -> Bool {
   frame = tab.bounding_box(css(".words"))
   row = tab.bounding_box(css(".words .route li:nth-child({number})"))
-  frame.y - 0.5 <= row.y and row.y + row.height <= frame.y + frame.height + 0.5
+  frame.y <= row.y and row.y + row.height <= frame.y + frame.height
 }
 
 test "the twelfth word is in sight, and so is the eleventh after an undo" {
@@ -103,6 +103,7 @@ test "however far back it was scrolled, each change shows the newest word, and t
   for change in Change.all {
     tab.scroll_by(css(".words"), 0.0, -2000.0)
     tab.type("Next word", "ab")
+    wait(1s)  // The box isn't taken from under a wheel that's still turning.
     expect shows_row(tab, 1) and not shows_row(tab, 30)
     tab.scroll_by(css(".board"), 0.0, 2000.0)
     top = page_top(tab)
@@ -122,6 +123,31 @@ test "however far back it was scrolled, each change shows the newest word, and t
     if change != :arrival { expect tab.is_focused("Next word") }
 
     // To reach Canals or to reload is to move the page oneself.
-    if change is not (:canal | :canal_back | :reload) { expect page_top(tab) == top }
+    if change is :canal | :canal_back | :reload { continue }
+
+    // The verdict is shorter than the keys that it replaces, which leaves less page to scroll.
+    lowest = min(F64(height) - tab.bounding_box(css("main")).height.round(), 0.0)
+    expect page_top(tab) == if change == :arrival { max(top, lowest) } else { top }
   }
+}
+
+test "a fresh voyage's orders are shown from their top, even after a long logbook" {
+  set_time_limit(120s)
+  tab = open_with(long_save(`"FADED"`))
+  tab.resize(1000, 450)
+  tab.click("Restart")
+  frame = tab.bounding_box(css(".words"))
+  orders = tab.bounding_box(css(".orders"))
+  expect tab.bounding_box(css(".words h3")).y >= frame.y
+  expect orders.y + orders.height > frame.y + frame.height  // Or else there's nothing to scroll.
+}
+
+test "on a phone, where a long logbook is part of the page, it doesn't pull the page down" {
+  set_time_limit(120s)
+  tab = open_with(long_save(`"FADED"`))
+  tab.resize(360, 700)
+  tab.reload()
+  expect page_top(tab) == 0.0
+  play(tab, "faced")
+  expect logged(tab).size == 31 and page_top(tab) == 0.0 and tab.is_focused("Next word")
 }
