@@ -11,11 +11,6 @@ Type a word, or tap the letter keys, and press Enter. As you type, the picture s
 
 It's written in Stet, whose pages are experimental. It has only been tried in Chromium.
 
-## Questions for the owner
-
-- **Should a damaged save be reported?** If any part can't be read, such as a best with four stars, the game starts afresh without a word, and all the bests are gone. The old text is kept under `alphabet-canal-locks.unread`. A best that can be read is believed, even one that nobody could beat.
-- **Should the list come from a dictionary?** It refuses real words such as ABACI, ADZES and TITRE. A new list could change pars, and cut saved voyages short.
-
 ## The rules
 
 From [the brief](SPEC.md):
@@ -39,7 +34,10 @@ Decided here:
 - Where the logbook scrolls by itself, it returns to its newest word whenever the voyage or the canal changes. Until then it stays where the player has scrolled it.
 - A best is the least water on which a canal has been finished, with the stars that it earned then.
 
-The list, site/src/words.txt, has about 4,600 words, with plurals and both British and American spellings. It was written for this game, and not taken from a dictionary, so some real words are missing. Changing it can change a canal's par, and cut short a saved voyage.
+## Limits
+
+- **A damaged save isn't reported.** Only editing it by hand causes that. If any part can't be read, such as a best with four stars, the game starts afresh without a word, and all the bests are gone. The old text is kept under `alphabet-canal-locks.unread`. A best that can be read is believed, even one that nobody could beat.
+- **The word list lacks some real words,** such as ABACI, ADZES and TITRE. It's site/src/words.txt, and has about 4,600, with plurals and both British and American spellings. It was written for this game, and not taken from a dictionary. Changing it can change a canal's par, and cut short a saved voyage.
 
 ## What's proved
 
