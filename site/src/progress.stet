@@ -65,7 +65,13 @@ pub fn Progress.has_words_of(self, session: Session) -> Bool {
 
 // The days before today whose canals have a saved word or a best, newest first.
 pub fn Progress.days_played_before(self, today: time.Date) -> List<time.Date> {
-  claim every day: time.Date { result.has(day) == (day < today and @is_played("{day}")) }
+  // This spells out what counts as played, so that it doesn't rely on `is_played`.
+  claim every day: time.Date {
+    result.has(day)
+      == (day < today
+        and (@bests.has("{day}") or @words.get("{day}") is some(texts) and texts.size >= 1))
+  }
+
   claim every i in 1..result.size { result[i - 1] > result[i] }
 
   ids = @words.keys() + @bests.keys()
