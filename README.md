@@ -34,6 +34,15 @@ Decided here:
 - Where the logbook scrolls by itself, it returns to its newest word whenever the voyage or the canal changes. Until then it stays where the player has scrolled it.
 - A best is the least water on which a canal has been finished, with the stars that it earned then.
 
+### The reckoning
+
+- A voyage's *forecast* is the water spent, plus the least on which listed words could reach the summit from where it stands, whatever the reservoir holds. So it starts at par. A word's *waste* is how much it raised the forecast, which can be more than it drew.
+- While the reckoning shows, Forecast stands with Spent, Left and Par, each row of the logbook gives its word's waste, and a star's limit is struck out once the forecast exceeds it. While it's hidden, limits are struck out by the water spent.
+- It always shows from the moment that a word takes the barge to the summit or strands it. Otherwise it follows the logbook's switch, "Reckoning", which starts off. That's one setting for all canals and tabs, and it outlasts a reload. It's saved apart from the voyages, and changes only what's shown.
+- No waste or forecast is shown for a word that's only typed, or in "A cheapest route". But whatever the switch says, a typed word that would be accepted and leave the barge stranded gets a warning. It can still be played.
+- "Go back", on each row of the logbook, takes back that word and all later ones, as that many Undos would. It costs no stars, and keeps the best. The second click of a double click is ignored, since by then another row may be under the pointer.
+- Over par, the verdict names the word that wasted the most, or the earliest of those that tie, and "Retry from" goes back at its row. The copied result lists each word's waste, and gives away no word.
+
 ## Limits
 
 - **A damaged save isn't reported.** Only editing it by hand causes that. If any part can't be read, such as a best with four stars, the game starts afresh without a word, and all the bests are gone. The old text is kept under `alphabet-canal-locks.unread`. A best that can be read is believed, even one that nobody could beat.
