@@ -5,6 +5,7 @@ import ./chart { Chart, par_goes_by_the_canal }
 import ./lexicon
 import ./pilot
 import ./rating { Stars, earned, stars_for }
+import ./reckoning
 import ./voyage { Voyage }
 import ./word { Word, water_between }
 
@@ -63,6 +64,24 @@ pub fn Session.is_stranded(self) -> Bool {
   claim if @voyage.moves.is_empty() { not result }
 
   pilot.is_stranded(@chart, @voyage)
+}
+
+pub fn Session.forecast(self) -> Int {
+  claim result == reckoning.forecast_after(@chart, @voyage, @voyage.moves.size)
+  claim if @voyage.moves.is_empty() { result == @chart.par() }
+  claim if @voyage.has_arrived() { result == @voyage.spent() }
+  claim (result > @voyage.reservoir) == @is_stranded()
+
+  reckoning.forecast(@chart, @voyage)
+}
+
+pub fn Session.wastes(self) -> List<Int> {
+  claim result == reckoning.wastes(@chart, @voyage)
+  claim result.size == @voyage.moves.size and every waste in result { waste >= 0 }
+  claim result.sum() == @forecast() - @chart.par()
+  claim if @voyage.has_arrived() { result.sum() == @voyage.spent() - @chart.par() }
+
+  reckoning.wastes(@chart, @voyage)
 }
 
 // The word behind a hint. There's none once the barge has arrived or is stranded.

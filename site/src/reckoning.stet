@@ -1,0 +1,42 @@
+// What a voyage will spend at best, and how much of that each of its words threw away.
+import ./chart { Chart }
+import ./pilot { water_to_finish }
+import ./voyage { Voyage, state_after }
+
+// The water that's spent, and the least that could finish, whether or not the reservoir has it.
+pub fn forecast(chart: Chart, voyage: Voyage) -> Int {
+  claim result == forecast_after(chart, voyage, voyage.moves.size)
+
+  voyage.spent() + water_to_finish(chart, voyage)
+}
+
+// What the forecast was when only the first `count` words had been played.
+pub spec fn forecast_after(chart: Chart, voyage: Voyage, count: Size) -> Int {
+  require count <= voyage.moves.size
+
+  then = state_after(voyage.canal, voyage.moves, count)
+  voyage.moves[..count].sum(move => Int(move.water)) + chart.water_needed(then.word, then.barge)
+}
+
+// How much each word raised the forecast.
+pub fn wastes(chart: Chart, voyage: Voyage) -> List<Int> {
+  require voyage.canal == chart.canal
+  proved require every move in voyage.moves { chart.listed.has(move.word) }
+  claim result.size == voyage.moves.size
+  claim every i, waste in result {
+    waste == forecast_after(chart, voyage, i + 1) - forecast_after(chart, voyage, i)
+  }
+
+  // No word is said to have saved water, and none that was lost goes unaccounted for.
+  claim every waste in result { waste >= 0 }
+  claim result.sum() == forecast(chart, voyage) - chart.par()
+
+  var found = List<Int>(), needed = chart.par()
+  for move in voyage.moves {
+    still_needed = chart.water_needed(move.word, move.barge)
+    found.push(move.water + still_needed - needed)
+    needed = still_needed
+  }
+
+  found
+}
