@@ -85,6 +85,12 @@ pub fn undo() {
   settle()
 }
 
+pub fn go_back(row: Size) {
+  @session.go_back(row)
+  save()
+  settle()
+}
+
 pub fn start_over() {
   @session.start_over()
   save()

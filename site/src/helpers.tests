@@ -39,6 +39,11 @@ pub fn figures(tab: BrowserTab) -> Text { tab.texts(css(".figures dd")).join(" "
 
 pub fn logged(tab: BrowserTab) -> List<Text> { tab.texts(css(".logbook .letters")) }
 
+// The "Go back" button of a row of the logbook, counting from 1.
+pub fn back_button(number: Int) -> Text {
+  css(".logbook .route li:nth-child({number}) button", text: "Go back")
+}
+
 pub fn stars(tab: BrowserTab, within: Str) -> Text {
   tab.attribute(css("{within} .star-row"), "aria-label") else ""
 }

@@ -38,7 +38,7 @@ pub view Logbook() {
       // The player can scroll back, and any change to the voyage returns to the newest word.
       <div class="words" follow={game.change_count}>
         <h3>"Logbook"</h3>
-        <Route voyage={game.attempt}/>
+        <Route voyage={game.attempt} can_go_back={true} on.go_back={game.go_back(value)}/>
       </div>
     }
     <div class="actions">

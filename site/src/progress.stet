@@ -46,6 +46,7 @@ pub fn Progress.record(edit self, session: Session) {
     @bests.get(other) is some(best) and best.spent <= before.spent
   }
 
+  claim if not session.voyage.has_arrived() { identical(@bests, old @bests) }
   claim if @bests.get(id) is some(best) { earlier == best or best.spent >= session.chart.par() }
 
   @current = session.puzzle.id

@@ -16,3 +16,21 @@ li { display: flex; align-items: center; gap: 0.5rem; margin: 0 }
 .letters .up { background: light-dark(#ffd68f, #7a5010) }
 .stop { flex: 1; font-size: 0.8rem; color: var(--muted-foreground); white-space: nowrap }
 .drawn { font-weight: 700; font-variant-numeric: tabular-nums }
+
+/* The logbook is too narrow for a button on the same line as all the rest. */
+.two-line { gap: 0 }
+
+.two-line li {
+  display: grid;
+  grid-template: "letters letters drawn back" "stop waste waste back" 1.2rem / auto auto 1fr auto;
+  gap: 2px 0;
+  padding: 4px 0;
+}
+
+.two-line li + li { border-top: 1px solid color-mix(in srgb, var(--edge) 55%, transparent) }
+.two-line .letters { grid-area: letters }
+.two-line .stop { grid-area: stop }
+.two-line .drawn { grid-area: drawn; justify-self: end }
+
+/* Its ring is drawn inside, where the box that scrolls can't clip it. */
+.back { grid-area: back; margin-left: 0.6rem; padding: 0 0.45rem; font-size: 0.8rem; outline-offset: -2px }

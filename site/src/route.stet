@@ -3,15 +3,25 @@ import ./canal { name_of }
 import ./voyage { Move, Voyage, state_after }
 import ./word { letter_of }
 
-pub view Route(voyage: Voyage) {
-  <ol class="route">
+pub view Route(voyage: Voyage, can_go_back: Bool = false, on.go_back: Size) {
+  <ol class="route" class.two-line={can_go_back}>
     for i, move in voyage.moves key i {
-      <Row before={state_after(voyage.canal, voyage.moves, i)} move={move}/>
+      <Row before={state_after(voyage.canal, voyage.moves, i)} move={move}>
+        if can_go_back {
+          <button
+            class="back"
+            title="Take back {move.word.text()} and every later word"
+            on.click={on.go_back(i)}
+          >
+            "Go back"
+          </button>
+        }
+      </Row>
     }
   </ol>
 }
 
-view Row(before: Move, move: Move) {
+view Row(before: Move, move: Move, children: view()) {
   <li>
     <span class="letters">
       for slot, level in move.word.levels key slot {
@@ -22,5 +32,6 @@ view Row(before: Move, move: Move) {
       if move.barge > before.barge { "to {name_of(move.barge)}" } else { "gate shut" }
     </span>
     <span class="drawn">"{move.water}"</span>
+    children()
   </li>
 }

@@ -48,6 +48,15 @@ pub fn Session.undo(edit self) {
   @voyage.undo()
 }
 
+pub fn Session.go_back(edit self, row: Size) {
+  require row < @voyage.moves.size
+  claim @voyage.moves == (old @voyage.moves)[..row] and not @voyage.has_arrived()
+  claim @voyage.canal == old @voyage.canal and @voyage.reservoir == old @voyage.reservoir
+  claim @puzzle == old @puzzle
+
+  @voyage.go_back(row)
+}
+
 pub fn Session.start_over(edit self) {
   claim @voyage.moves.is_empty() and @puzzle == old @puzzle
 

@@ -105,6 +105,15 @@ pub fn Voyage.undo(edit self) {
   _ = @moves.pop()
 }
 
+// Takes back the word in this row of the log, counting from 0, and all those after it.
+pub fn Voyage.go_back(edit self, row: Size) {
+  require row < @moves.size
+  claim @moves == (old @moves)[..row] and not @has_arrived()
+  claim @canal == old @canal and @reservoir == old @reservoir
+
+  @moves.truncate(row)
+}
+
 // A canal and the words are enough to work out the moves, so only the words have to be saved.
 pub proof fn same_words_same_moves(one: Voyage, other: Voyage, count: Size) {
   require one.canal == other.canal and count <= one.moves.size and count <= other.moves.size

@@ -45,3 +45,18 @@ test "undo puts everything back, and does nothing at the start" {
   voyage.undo()
   expect voyage == Voyage(flight, 40)
 }
+
+test "going back gives the voyage from before that word, as that many undos do" {
+  var voyage = Voyage(flight, 199), before = List<Voyage>()
+  for text in ["faded", "water", "faded", "deeds", "first"] {
+    before.push(voyage)
+    voyage.play(known(text), words)
+  }
+
+  expect voyage.has_arrived()
+  row = each(0..5)
+  var undone = copy voyage
+  for _ in row..5 { undone.undo() }
+  voyage.go_back(row)
+  expect voyage == before[row] and voyage == undone
+}
