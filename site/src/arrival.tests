@@ -59,7 +59,7 @@ test "the verdict waits for the barge, and nothing more can be played meanwhile"
   tab.click("Set levels")
   expect draft(tab) == "" and remark(tab) == "The last gate is open."
   wait(2s)
-  expect tab.is_visible("A perfect passage!") and figures(tab) == "11 40 11"
+  expect tab.is_visible("A perfect passage!") and figures(tab) == "11 40 11 11"
   expect tab.count(css(".pouring")) == 0
   tab.click("Undo")
   expect levels(tab) == "JDECAFR" and tab.is_focused("Next word")

@@ -17,7 +17,7 @@ test "an earlier day's voyage is listed, resumed, finished and scored" {
   tab.click("Daily, 2027-01-07")
   expect logged(tab) == ["MEDIC"] and figures(tab) == "7 46 29" and barge_is_at(tab, 210, 300)
   for word in ["ceded", "abbey"] { play(tab, word) }
-  expect tab.is_visible("A perfect passage!") and figures(tab) == "29 24 29"
+  expect tab.is_visible("A perfect passage!") and figures(tab) == "29 24 29 29"
   tab.click("Canals")
   expect stars(tab, ".earlier") == "3 of 3 stars" and tab.texts(css(".best")) == ["best 29"]
   expect tab.is_visible("0 of 36 stars")

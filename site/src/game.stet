@@ -26,6 +26,15 @@ pub live attempt = @session.voyage
 pub live par = @session.chart.par()
 pub live stars = @session.stars()
 pub live is_stranded = @session.is_stranded()
+pub live forecast = @session.forecast()
+pub live wastes = @session.wastes()
+
+// The switch has a slot of its own, so that using it never writes to the voyages and bests.
+live reckoning_switch = storage.slot("alphabet-canal-locks-reckoning", false)
+pub live wants_reckoning = @reckoning_switch.value
+pub live shows_reckoning = @wants_reckoning or @attempt.has_arrived() or @is_stranded
+
+pub fn switch_reckoning(is_on: Bool) { @reckoning_switch.set(is_on) }
 
 // How often the voyage has changed. Its length wouldn't do, since another may have as many words.
 pub var change_count = 0

@@ -1,7 +1,7 @@
 // Compares the page with a plain model of the rules in README.md, which calls none of its code.
 import random
 import test_tabs { BrowserTab, css, open_tab }
-import ./helpers { choose, figures, levels, logged, play, style }
+import ./helpers { back_button, choose, figures, levels, logged, play, struck_out, style, wasted }
 
 with test_tabs
 
@@ -44,11 +44,49 @@ fn Model.stars(self, spent: Int) -> Int {
   if over * 4 <= @site.spare { 3 } else if over * 2 <= @site.spare { 2 } else { 1 }
 }
 
+// The least water to the summit from each position that the spellings can reach. These come from a
+// separate search of words.txt.
+table least_to_finish(site: Site, word: Str, barge: Int) -> Int {
+  _      | _       | 6 => 0
+  :first | "CANAL" | 0 => 11
+  :first | "ABBOT" | 0 => 10
+  :first | "ABBOT" | 3 => 6
+  :first | "BEFIT" | 0 => 6
+  :first | "BEFIT" | 4 => 1
+  :first | "BEGIN" | 0 => 6
+  :first | "CABAL" | 0 => 12
+  :first | "CABAL" | 4 => 10
+  :first | "DECAF" | 5 => 6
+  :first | "DROVE" | _ => 7
+  :otter | "OTTER" | 0 => 10
+  :otter | "ABBOT" | _ => 13
+  :otter | "BEFIT" | 4 => 6
+  :otter | "BEGIN" | 5 => 6
+  :otter | "CABAL" | 4 => 18
+  :otter | "CABAL" | 5 => 14
+  :otter | "DECAF" | 5 => 18
+  :otter | "DROVE" | _ => 15
+  _      | _       | _ => panic("the spellings don't lead here")
+}
+
+fn Model.forecast_after(self, count: Int) -> Int {
+  then = Model { site: @site, words: @words[..count] }.position()
+  then.spent + least_to_finish(@site, then.flight[1..6], then.barge)
+}
+
+fn Model.wastes(self) -> Text {
+  List
+    .filled_by(@words.size, i => @forecast_after(i + 1) - @forecast_after(i))
+    .map(waste => if waste == 0 { "no waste" } else { "wastes {waste}" })
+    .join(", ")
+}
+
 // What the browser keeps, for all of its tabs.
 data Kept {
   current: Site = :first,
   words: Map<Site, List<Text>> = Map(),
   bests: Map<Site, (Int, Int)> = Map(),
+  is_switched_on: Bool = false,
 }
 
 fn Kept.resume(self, site: Site) -> Model { Model { site, words: @words.get(site) else [] } }
@@ -62,12 +100,25 @@ fn Kept.save(edit self, model: Model) {
   }
 }
 
-fn compare(tab: BrowserTab, model: Model) {
+fn compare(tab: BrowserTab, model: Model, is_switched_on: Bool) {
   now = model.position()
   left = model.site.par + model.site.spare - now.spent
   expect tab.texts(css(".briefing h2")) == [model.site.title]
   expect levels(tab) == now.flight and logged(tab) == model.words
-  expect figures(tab) == "{now.spent} {left} {model.site.par}"
+  expect tab.is_checked("Reckoning") == is_switched_on
+
+  at_best = model.forecast_after(model.words.size)
+  limits = [4, 2, 1].map(part => model.site.par + model.site.spare / part)
+  if is_switched_on or now.barge == 6 or at_best > now.spent + left {
+    expect figures(tab) == "{now.spent} {left} {model.site.par} {at_best}"
+    expect wasted(tab) == model.wastes()
+    expect struck_out(tab) == limits.filter(limit => at_best > limit).map(limit => "up to {limit}")
+  } else {
+    expect figures(tab) == "{now.spent} {left} {model.site.par}" and wasted(tab) == ""
+    expect struck_out(tab)
+      == limits.filter(limit => now.spent > limit).map(limit => "up to {limit}")
+  }
+
   expect style(tab, ".barge") == "translate: {70 + 140 * now.barge}px;"
   expect tab.count(css(".award .earned")) == if now.barge == 6 { model.stars(now.spent) } else { 0 }
 }
@@ -92,16 +143,16 @@ fn pick_word(edit rng: random.Rng, model: Model) -> Text {
 // A tab has only a canal of its own. The voyage on it is the one that the browser keeps, so a step
 // in either tab goes on from every step before it. A walk takes some ten seconds in Chromium, so
 // there are only a few, from fixed seeds.
-test "two tabs that play, undo, restart, choose and reload agree with a plain model" {
+test "two tabs that play, undo, go back, restart, switch, choose and reload agree with a model" {
   set_time_limit(300s)
   var rng = random.new(each(1, 2)), kept = Kept {}
   tabs = [open_tab("/"), open_tab("/")]
   var sites = [Site.first, Site.first]
-  for _ in 0..60 {
+  for _ in 0..72 {
     who = rng.below(2)
     tab = tabs[who]
     var model = kept.resume(sites[who])
-    match rng.below(10) {
+    match rng.below(12) {
       0 if not model.words.is_empty() => {
         tab.click("Undo")
         _ = model.words.pop()
@@ -122,6 +173,16 @@ test "two tabs that play, undo, restart, choose and reload agree with a plain mo
         tab.reload()
         model = kept.resume(kept.current)
       }
+      5 if not model.words.is_empty() => {
+        number = 1 + rng.below(model.words.size)
+        tab.click(back_button(number))
+        while model.words.size >= number { _ = model.words.pop() }
+        kept.save(model)
+      }
+      6 => {
+        tab.click("Reckoning")
+        kept.is_switched_on = not kept.is_switched_on
+      }
       else => if model.position().barge < 6 {
         word = pick_word(edit rng, model)
         play(tab, word)
@@ -138,7 +199,7 @@ test "two tabs that play, undo, restart, choose and reload agree with a plain mo
     }
 
     sites[who] = model.site
-    for i, site in sites { compare(tabs[i], kept.resume(site)) }
+    for i, site in sites { compare(tabs[i], kept.resume(site), kept.is_switched_on) }
   }
 
   expect kept.bests.size == 2  // Or else this walk is too dull to show much.

@@ -34,7 +34,7 @@ pub fn barge_is_at(tab: BrowserTab, x: Int, y: Int) -> Bool {
   style(tab, ".barge") == "translate: {x}px;" and style(tab, ".afloat") == "translate: 0px {y}px;"
 }
 
-// The water that's spent, the water that's left, and par.
+// The water that's spent, the water that's left, par, and the forecast if it shows.
 pub fn figures(tab: BrowserTab) -> Text { tab.texts(css(".figures dd")).join(" ") }
 
 pub fn logged(tab: BrowserTab) -> List<Text> { tab.texts(css(".logbook .letters")) }
@@ -43,6 +43,10 @@ pub fn logged(tab: BrowserTab) -> List<Text> { tab.texts(css(".logbook .letters"
 pub fn back_button(number: Int) -> Text {
   css(".logbook .route li:nth-child({number}) button", text: "Go back")
 }
+
+pub fn wasted(tab: BrowserTab) -> Text { tab.texts(css(".waste")).join(", ") }
+
+pub fn struck_out(tab: BrowserTab) -> List<Text> { tab.texts(css(".missed")) }
 
 pub fn stars(tab: BrowserTab, within: Str) -> Text {
   tab.attribute(css("{within} .star-row"), "aria-label") else ""

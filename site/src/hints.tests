@@ -22,7 +22,7 @@ test "following the hints finishes on par" {
   }
 
   wait(4s)
-  expect logged(tab) == ["NIGHT", "HIGHS", "BEARS", "BEADY"] and figures(tab) == "18 20 18"
+  expect logged(tab) == ["NIGHT", "HIGHS", "BEARS", "BEADY"] and figures(tab) == "18 20 18 18"
   expect tab.is_visible("A perfect passage!") and tab.is_disabled("Hint")
 }
 

@@ -29,7 +29,7 @@ p { margin: 0 }
   background: var(--panel);
 }
 
-.figures { display: grid; grid-template-columns: repeat(3, 1fr); gap: 0; margin: 0; text-align: center }
+.figures { display: grid; grid-template-columns: none; grid-auto-flow: column; grid-auto-columns: 1fr; gap: 0; margin: 0; text-align: center }
 .figures div + div { border-left: 1px solid var(--edge) }
 dt { font-size: 0.8rem; font-weight: 400; color: var(--muted-foreground) }
 dd { margin: 0; font: 700 1.7rem/1.2 var(--font-heading) }
@@ -45,6 +45,10 @@ dd { margin: 0; font: 700 1.7rem/1.2 var(--font-heading) }
 
 .targets li { display: grid; justify-items: center; gap: 2px; margin: 0 }
 .missed { opacity: 0.45; text-decoration: line-through }
+
+.heading { display: flex; align-items: center; justify-content: space-between; margin-block: -0.6rem -0.8rem }
+.heading h3 { margin: 0 }
+.switch { display: flex; align-items: center; gap: 0.5rem; min-height: 2.25rem; margin: 0; font-size: 0.85rem }
 
 /* A long log scrolls, and doesn't stretch the board beside it. It scrolls by whole pixels, which
    without the padding could shave its last row. */

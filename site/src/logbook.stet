@@ -1,4 +1,5 @@
 // The panels beside the locks: what this canal asks for, and how the voyage is going.
+import browser
 import icons { Icon }
 import ./game
 import ./rating { water_limit }
@@ -19,26 +20,33 @@ pub view Briefing() {
 
 pub view Logbook() {
   is_fresh = game.attempt.moves.is_empty()
+  counted = if game.shows_reckoning { game.forecast } else { game.attempt.spent() }
 
   <section class="logbook" aria-label="Logbook">
     <dl class="figures">
       <div><dt>"Spent"</dt><dd>"{game.attempt.spent()}"</dd></div>
       <div><dt>"Left"</dt><dd>"{game.attempt.water_left()}"</dd></div>
       <div><dt>"Par"</dt><dd>"{game.par}"</dd></div>
+      if game.shows_reckoning { <div><dt>"Forecast"</dt><dd>"{game.forecast}"</dd></div> }
     </dl>
     <ul class="targets" aria-label="Water to spend for stars">
       for stars in reverse 1..=3 {
         limit = water_limit(stars, game.par, game.puzzle.spare)
-        <li class.missed={game.attempt.spent() > limit}><StarRow count={stars}/>"up to {limit}"</li>
+        <li class.missed={counted > limit}><StarRow count={stars}/>"up to {limit}"</li>
       }
     </ul>
+    <div class="heading"><h3>"Logbook"</h3><ReckoningSwitch/></div>
     if is_fresh {
       <div class="words"><Orders/></div>
     } else {
       // The player can scroll back, and any change to the voyage returns to the newest word.
       <div class="words" follow={game.change_count}>
-        <h3>"Logbook"</h3>
-        <Route voyage={game.attempt} can_go_back={true} on.go_back={game.go_back(value)}/>
+        <Route
+          voyage={game.attempt}
+          wastes={if game.shows_reckoning { game.wastes } else { [] }}
+          can_go_back={true}
+          on.go_back={game.go_back(value)}
+        />
       </div>
     }
     <div class="actions">
@@ -53,6 +61,26 @@ pub view Logbook() {
       </button>
     </div>
   </section>
+}
+
+view ReckoningSwitch() {
+  <label class="switch">
+    "Reckoning"
+    <input
+      type="checkbox"
+      role="switch"
+      checked={game.wants_reckoning}
+      on.change={
+        game.switch_reckoning(checked)
+        return_to_word()
+      }
+    />
+  </label>
+}
+
+// On a phone, `Window.focus` would scroll up to the word, and away from what was just asked for.
+fn return_to_word() {
+  if document.get_element_by_id("word") is some(field) { field.focus(prevent_scroll: true) }
 }
 
 view Orders() {

@@ -1,6 +1,9 @@
 // The first canal begins at CANAL. Its par is 11, and it has 40 to spare.
 import test_tabs { BrowserTab, css, open_tab, wait }
-import ./helpers { barge_is_at, choose, draft, figures, levels, logged, open_with, play, remark }
+import ./helpers {
+  back_button, barge_is_at, choose, draft, figures, levels, logged, open_with, play, remark,
+  struck_out, wasted,
+}
 
 with test_tabs
 
@@ -40,7 +43,7 @@ test "an undo while the barge is sailing leaves it where it began" {
 test "a player is told when the water that's left can't finish the voyage" {
   tab = open_tab("/")
   for word in ["decaf", "drove"] { play(tab, word) }
-  expect figures(tab) == "51 0 11"
+  expect figures(tab) == "51 0 11 58"
   expect remark(tab).starts_with("Stranded! No route reaches the summit on the 0 that's left.")
   expect tab.texts(css(".actions .primary")) == ["Undo"]
   tab.click("Undo")
@@ -73,6 +76,47 @@ test "the twelfth word is in sight, and so is the eleventh after an undo" {
   expect logged(tab) == dozen[..11] and figures(tab) == "26 25 11" and shows_row(tab, 11)
 }
 
+test "twelve words' wastes fit their rows, with the newest in sight, and fit a phone too" {
+  set_time_limit(120s)
+  tab = open_tab("/")
+  tab.resize(1280, 800)
+  tab.click("Reckoning")
+  for word in dozen { play(tab, word) }
+  expect wasted(tab).replace("wastes ", "") == "1, 1, 5, no waste, 7, 2, no waste, 1, 2, 1, 2, 1"
+  expect figures(tab) == "27 24 11 34" and struck_out(tab) == ["up to 21", "up to 31"]
+  expect shows_row(tab, 12)
+  expect_rows_fit(tab)
+  for _ in 0..2 {
+    tab.click("Reckoning")
+    expect shows_row(tab, 12)
+  }
+
+  tab.resize(375, 667)
+  expect_rows_fit(tab)
+}
+
+test "a row with wide figures fits too" {
+  set_time_limit(120s)
+  (width, height) = each((320, 568), (375, 667), (1280, 800))
+  tab = open_with(`{"words":{"first_lift":["DECAF","DROVE"]}}`)
+  tab.resize(width, height)
+  expect tab.texts(css(".drawn")) == ["5", "46"] and wasted(tab) == "no waste, wastes 47"
+  expect_rows_fit(tab)
+}
+
+// Each part of each row lies inside the logbook, and clear of every other.
+fn expect_rows_fit(tab: BrowserTab) {
+  frame = tab.bounding_box(css(".words"))
+  parts = tab.bounding_boxes(css(".words li > *"))
+  expect parts.size == 5 * logged(tab).size
+  for i, part in parts {
+    expect frame.x <= part.x and part.x + part.width <= frame.x + frame.width
+    expect not parts[..i].any(other => other.overlaps(part))
+  }
+
+  for box in ["html", ".logbook", ".words"] { expect not tab.overflows_horizontally(css(box)) }
+}
+
 // Two canals, each with these 29 words and then `last`. They cost little, and finish neither.
 fn long_save(last: Str) -> Text {
   words = "[" + `"FACED","FADED",`.repeat(14) + `"FACED",` + last + "]"
@@ -85,6 +129,8 @@ fn page_top(tab: BrowserTab) -> F64 { tab.bounding_box(css("main")).y }
 table Change    | words: Int {
   word          | 31
   undo          | 30
+  word_again    | 31
+  go_back       | 30
   word_there    | 31
   undo_there    | 30
   swapped_there | 30
@@ -108,8 +154,9 @@ test "however far back it was scrolled, each change shows the newest word, and t
     tab.scroll_by(css(".board"), 0.0, 2000.0)
     top = page_top(tab)
     match change {
-      :word => play(tab, "faced")
+      :word | :word_again => play(tab, "faced")
       :undo => tab.click("Undo")
+      :go_back => tab.click(back_button(31))
       :word_there => tab.store(:local, "alphabet-canal-locks", long_save(`"FADED","FACED"`))
       :undo_there => tab.store(:local, "alphabet-canal-locks", long_save(`"FADED"`))
       :swapped_there => tab.store(:local, "alphabet-canal-locks", long_save(`"CEDED"`))

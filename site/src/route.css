@@ -29,8 +29,24 @@ li { display: flex; align-items: center; gap: 0.5rem; margin: 0 }
 
 .two-line li + li { border-top: 1px solid color-mix(in srgb, var(--edge) 55%, transparent) }
 .two-line .letters { grid-area: letters }
+.two-line .letters b { width: 1.25rem }
 .two-line .stop { grid-area: stop }
-.two-line .drawn { grid-area: drawn; justify-self: end }
+.two-line .drawn { grid-area: drawn; justify-self: end; white-space: nowrap }
+.two-line .drawn::before { content: "draws "; font-size: 0.75rem; font-weight: 400; color: var(--muted-foreground) }
+
+.waste {
+  grid-area: waste;
+  justify-self: end;
+  padding: 0 0.35rem;
+  border-radius: 1rem;
+  background: color-mix(in srgb, currentColor 12%, transparent);
+  color: var(--bad);
+  font-size: 0.8rem;
+  line-height: 1.2rem;
+  white-space: nowrap;
+}
+
+.waste.thrifty { color: var(--good) }
 
 /* Its ring is drawn inside, where the box that scrolls can't clip it. */
 .back { grid-area: back; margin-left: 0.6rem; padding: 0 0.45rem; font-size: 0.8rem; outline-offset: -2px }

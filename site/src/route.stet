@@ -3,10 +3,16 @@ import ./canal { name_of }
 import ./voyage { Move, Voyage, state_after }
 import ./word { letter_of }
 
-pub view Route(voyage: Voyage, can_go_back: Bool = false, on.go_back: Size) {
+// `wastes` has one for each word, or is empty if they aren't to be shown.
+pub view Route(voyage: Voyage, wastes: [Int] = [], can_go_back: Bool = false, on.go_back: Size) {
   <ol class="route" class.two-line={can_go_back}>
     for i, move in voyage.moves key i {
       <Row before={state_after(voyage.canal, voyage.moves, i)} move={move}>
+        if wastes.get(i) is some(waste) {
+          <span class="waste" class.thrifty={waste == 0}>
+            if waste == 0 { "no waste" } else { "wastes {waste}" }
+          </span>
+        }
         if can_go_back {
           <button
             class="back"

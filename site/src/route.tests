@@ -29,7 +29,8 @@ test "Go back takes back its row and the later ones, by mouse, touch or keyboard
 
 test "pressing elsewhere in a row does nothing" {
   tab = open_with(`{"words":{"first_lift":["DECAF"]}}`)
-  for part in ["li", ".letters", ".stop", ".drawn"] { tab.click(css(".route {part}")) }
+  tab.click("Reckoning")
+  for part in ["li", ".letters", ".stop", ".drawn", ".waste"] { tab.click(css(".route {part}")) }
   expect logged(tab) == ["DECAF"]
 }
 
