@@ -11,6 +11,7 @@
 .verdict { flex: 1 1 14rem; max-width: 24rem; display: grid; text-wrap: balance; gap: 0.3rem; text-align: center }
 h2, p { margin: 0 }
 h2 { font-size: 1.6rem }
+.worst { color: var(--bad) }
 
 .award { font-size: 2.6rem; line-height: 1; animation: pop 500ms cubic-bezier(0.3, 1.6, 0.6, 1) }
 

@@ -2,6 +2,7 @@
 import widgets/toasts
 import ./game
 import ./pilot
+import ./reckoning
 import ./route { Route }
 import ./stars { StarRow }
 
@@ -10,6 +11,7 @@ pub view Arrival() {
   var shows_cheapest = false
 
   spent = game.attempt.spent()
+  worst = reckoning.worst_row(game.wastes)
 
   <div class="arrival">
     <div class="verdict" role="status">
@@ -18,6 +20,9 @@ pub view Arrival() {
         if spent == game.par { "A perfect passage!" } else { "You reached the summit!" }
       </h2>
       <p>{summary(game.attempt.moves.size, spent, game.par)}</p>
+      if worst is some(row) {
+        <p class="worst">"{word_in(row)} wasted the most: {game.wastes[row]}."</p>
+      }
     </div>
     if @shows_cheapest {
       <div class="cheapest">
@@ -29,6 +34,9 @@ pub view Arrival() {
       if game.puzzle.next() is some(next) {
         <button class="primary" autofocus on.click={game.open(next)}>"Next canal"</button>
       }
+      if worst is some(row) {
+        <button on.click={game.go_back(row)}>"Retry from {word_in(row)}"</button>
+      }
       if not @shows_cheapest {
         <button on.click={@shows_cheapest = true}>"Show a cheapest route"</button>
       }
@@ -37,6 +45,8 @@ pub view Arrival() {
     </div>
   </div>
 }
+
+fn word_in(row: Size) -> Text { game.attempt.moves[row].word.text() }
 
 fn summary(word_count: Int, spent: Int, par: Int) -> Text {
   effort = "{word_count.with_noun("word", "words")} and {spent.with_noun("step", "steps")} of water"
@@ -47,7 +57,8 @@ fn summary(word_count: Int, spent: Int, par: Int) -> Text {
 fn copy_result() {
   stars = "★".repeat(game.stars) + "☆".repeat(3 - game.stars)
   score = summary(game.attempt.moves.size, game.attempt.spent(), game.par)
-  if await Clipboard.write("Alphabet Canal Locks: {game.puzzle.title} {stars}\n{score}") {
+  wastes = "Waste by word: {game.wastes.map(waste => "{waste}").join(", ")}"
+  if await Clipboard.write("Alphabet Canal Locks: {game.puzzle.title} {stars}\n{score}\n{wastes}") {
     toasts.show("Copied.", kind: :success)
   } else {
     toasts.show("This browser wouldn't copy it.", kind: :error)

@@ -1,6 +1,8 @@
 // The first canal begins at CANAL. Its par is 11, and it has 40 to spare.
 import test_tabs { css, open_tab, wait }
-import ./helpers { choose, draft, figures, levels, play, remark, stars }
+import ./helpers {
+  barge_is_at, choose, draft, figures, levels, logged, open_with, play, remark, stars, wasted,
+}
 
 with test_tabs
 
@@ -44,7 +46,7 @@ test "a dearer voyage gets fewer stars, and can be compared with the cheapest" {
   expect tab.texts(css(".cheapest .drawn")) == ["5", "6"]
   tab.click("Copy result")
   expect tab.copied()
-    == "Alphabet Canal Locks: First Lift ★☆☆\n2 words and 33 steps of water, 22 over par."
+    == "Alphabet Canal Locks: First Lift ★☆☆\n2 words and 33 steps of water, 22 over par.\nWaste by word: 0, 22"
   tab.click("Try again")
   expect levels(tab) == "JCANALR" and tab.is_focused("Next word")
 }
@@ -84,4 +86,64 @@ test "a star isn't struck out until its limit has been passed" {
   expect figures(tab) == "21 30 11" and tab.count(css(".missed")) == 0
   for word in ["kedge", "ledge"] { play(tab, word) }
   expect tab.texts(css(".missed")) == ["up to 21"]
+}
+
+test "over par, the verdict names the worst word, and a retry from it can finish on par" {
+  set_time_limit(120s)
+  tab = open_with(`{"current":"otter_holt"}`)
+  play(tab, "hedge")
+  expect figures(tab) == "2 40 10" and wasted(tab) == ""
+  play(tab, "abbey")
+  expect figures(tab) == "22 20 10 22" and wasted(tab) == "wastes 7, wastes 5"
+  expect stars(tab, ".award") == "2 of 3 stars" and tab.is_visible("HEDGE wasted the most: 7.")
+  tab.click("Copy result")
+  expect (tab.copied() else "").lines() == [
+    "Alphabet Canal Locks: Otter Holt ★★☆",
+    "2 words and 22 steps of water, 12 over par.",
+    "Waste by word: 7, 5",
+  ]
+
+  tab.click("Retry from HEDGE")
+  expect levels(tab) == "GOTTERY" and logged(tab).is_empty() and figures(tab) == "0 42 10"
+  expect tab.is_focused("Next word")
+  tab.click("Canals")
+  expect tab.texts(css(".best")) == ["best 22"]
+  tab.click("Close")
+
+  for word in ["begin", "befit"] { play(tab, word) }
+  expect figures(tab) == "10 32 10 10" and wasted(tab) == "no waste, no waste"
+  expect tab.texts(css(".verdict p")) == ["2 words and 10 steps of water. No route uses less."]
+  expect tab.texts(css(".choices button"))
+    == ["Next canal", "Show a cheapest route", "Try again", "Copy result"]
+  tab.click("Copy result")
+  expect (tab.copied() else "").ends_with("\nWaste by word: 0, 0")
+}
+
+test "of two words that wasted as much, the retry is from the earlier" {
+  set_time_limit(120s)
+  tab = open_tab("/")
+  for word in ["faced", "beach", "bagel"] { play(tab, word) }
+  expect wasted(tab) == "wastes 4, wastes 6, wastes 6" and figures(tab) == "27 24 11 27"
+  expect tab.is_visible("BEACH wasted the most: 6.")
+  tab.click("Retry from BEACH")
+  expect logged(tab) == ["FACED"] and figures(tab) == "7 44 11" and barge_is_at(tab, 770, 390)
+  play(tab, "cabal")
+  expect wasted(tab) == "wastes 4, no waste" and stars(tab, ".award") == "3 of 3 stars"
+  tab.click("Canals")
+  expect tab.texts(css(".best")) == ["best 15"]
+}
+
+test "a word that was played twice is retried from the row where it wasted the most" {
+  tab = open_with(`{"words":{"first_lift":["BANAL","CABAL","BANAL","FACED","CABAL"]}}`)
+  expect tab.is_visible("BANAL wasted the most: 12.")
+  tab.click("Retry from BANAL")
+  expect logged(tab) == ["BANAL", "CABAL"]
+}
+
+test "a verdict over par gives way to another tab's shorter voyage" {
+  tab = open_with(`{"words":{"first_lift":["BANAL","CABAL","BANAL","FACED","CABAL"]}}`)
+  tab.store(:local, "alphabet-canal-locks", `{"words":{"first_lift":["DECAF","ABBOT"]}}`)
+  expect tab.is_visible("ABBOT wasted the most: 22.") and tab.is_visible("Retry from ABBOT")
+  tab.store(:local, "alphabet-canal-locks", `{"words":{"first_lift":[]}}`)
+  expect tab.count(css(".verdict")) == 0 and figures(tab) == "0 51 11"
 }

@@ -40,3 +40,17 @@ pub fn wastes(chart: Chart, voyage: Voyage) -> List<Int> {
 
   found
 }
+
+// The row that wasted the most, or the earliest of those that tie. There's none if no word wasted
+// any.
+pub fn worst_row(wasted: [Int]) -> Size? {
+  claim (result is none) == every waste in wasted { waste <= 0 }
+  claim if result is some(row) {
+    row < wasted.size
+      and (every waste in wasted { waste <= wasted[row] })
+      and every earlier in 0..row { wasted[earlier] < wasted[row] }
+  }
+
+  most = try wasted.max()
+  if most > 0 { wasted.find(most) } else { none }
+}

@@ -46,3 +46,11 @@ test "each forecast and waste agrees with a plain search" (
     expect forecast(chart, voyage) == before and wastes(chart, voyage) == rises
   }
 }
+
+test worst_row {
+  []        => none
+  [0, 0]    => none
+  [7, 5]    => 0
+  [4, 6, 6] => 1
+  [0, 0, 1] => 2
+}
