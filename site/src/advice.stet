@@ -1,5 +1,7 @@
 // What the page says about the position, and about the word that's being typed.
 import ./canal { name_of }
+import ./chart { Chart }
+import ./pilot { would_strand }
 import ./voyage { Refusal, Voyage }
 import ./word { Level, Word, letter_of, spell }
 
@@ -47,13 +49,20 @@ table ordinal(chamber: Int) -> Str {
   else => "5th"
 }
 
-pub fn on_word(voyage: Voyage, word: Word, listed: [Word]) -> Advice {
-  if voyage.refusal(word, listed) is some(reason) {
+pub fn on_word(chart: Chart, voyage: Voyage, word: Word) -> Advice {
+  // A word that strands the barge is never good news.
+  claim if would_strand(chart, voyage, word) { result.tone == :bad }
+
+  if voyage.refusal(word, chart.listed) is some(reason) {
     return Advice { tone: :bad, text: explain(reason, voyage, word) }
   }
 
   move = voyage.preview(word)
   cost = if move.water == 0 { "draws no water" } else { "draws {move.water}" }
+  if would_strand(chart, voyage, word) {
+    return Advice { tone: :bad, text: "{word.text()} {cost}, and leaves the barge stranded." }
+  }
+
   if move.barge == voyage.barge() {
     return Advice { tone: :bad, text: "{word.text()} {cost}, and the barge's gate stays shut." }
   }

@@ -29,7 +29,8 @@ test told {
 // The river is at C and the summit at T, and there are 30 steps of water.
 fn verdict(text: Str) -> (Tone, Text) {
   flight = Canal { river_level: 2, first_word: known("water"), summit_level: 19, posted: 3 }
-  said = on_word(Voyage(flight, 30), known(text), lexicon.words)
+  chart = Chart.survey(flight, lexicon.words) else panic("no way through")
+  said = on_word(chart, Voyage(flight, 30), known(text))
   (said.tone, said.text)
 }
 
@@ -37,6 +38,7 @@ test verdict {
   "faded" => (:good, "FADED draws no water, and takes the barge to chamber 1.")
   "first" => (:good, "FIRST draws 24, and takes the barge to chamber 2.")
   "later" => (:bad, "LATER draws no water, and the barge's gate stays shut.")
+  "mouth" => (:bad, "MOUTH draws 30, and leaves the barge stranded.")
   "trust" => (:bad, "TRUST needs 34, and the reservoir has only 30.")
   "water" => (:bad, "The chambers are already at WATER.")
   "aaaaa" => (:bad, "AAAAA isn't in the word list.")

@@ -8,7 +8,7 @@ live remark = current_remark()
 
 fn current_remark() -> Advice {
   if Word.of(game.draft) is some(typed) {
-    return advice.on_word(game.attempt, typed, game.session.chart.listed)
+    return advice.on_word(game.session.chart, game.attempt, typed)
   }
 
   match game.draft_event {

@@ -51,6 +51,29 @@ test "a player is told when the water that's left can't finish the voyage" {
   expect remark(tab).starts_with("To open the next gate")
 }
 
+test "a word that would strand the barge is warned of, and can still be played" {
+  set_time_limit(120s)
+  is_switched_on = each(false, true)
+  tab = open_with(`{"current":"high_peaks"}`)
+  if is_switched_on { tab.click("Reckoning") }
+  for (word, tone, text) in [
+    ("cable", "good", "CABLE draws 2, and takes the barge to chamber 1."),
+    ("ceded", "bad", "CEDED draws 3, and leaves the barge stranded."),
+    ("zesty", "bad", "ZESTY needs 43, and the reservoir has only 35."),
+  ] {
+    tab.type("Next word", word)
+    expect tab.texts(css(".remark.{tone}")) == [text]
+  }
+
+  play(tab, "ceded")
+  expect wasted(tab) == "wastes 13" and figures(tab) == "3 32 23 36"
+  expect struck_out(tab) == ["up to 26", "up to 29", "up to 35"]
+  tab.type("Next word", "added")
+  expect remark(tab) == "ADDED draws no water, and leaves the barge stranded."
+  tab.click("Undo")
+  expect figures(tab) == if is_switched_on { "0 35 23 23" } else { "0 35 23" }
+}
+
 // These draw 27 in all, and leave the barge short of the summit.
 const dozen: List<Text> = [
   "BANAL", "CABAL", "ABACK", "BEACH", "ADAGE", "ADDED", "CEDED", "EBBED", "FACED", "FADED", "BADGE",

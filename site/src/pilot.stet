@@ -22,6 +22,18 @@ pub fn is_stranded(chart: Chart, voyage: Voyage) -> Bool {
   water_to_finish(chart, voyage) > voyage.water_left()
 }
 
+pub fn would_strand(chart: Chart, voyage: Voyage, word: Word) -> Bool {
+  move = voyage.preview(word)
+  move.water + chart.water_needed(word, move.barge) > voyage.water_left()
+}
+
+// A word is warned of exactly when playing it leaves the barge stranded.
+pub proof fn warning_comes_true(chart: Chart, before: Voyage, after: Voyage, word: Word) {
+  require after.canal == before.canal and after.reservoir == before.reservoir
+  require after.moves == before.moves + [before.preview(word)]
+  claim would_strand(chart, before, word) == is_stranded(chart, after)
+}
+
 // Finishes a voyage in the cheapest way. It plays by the same rules as anyone, and is never
 // refused.
 pub fn finish(chart: Chart, voyage: Voyage) -> Voyage {

@@ -23,6 +23,8 @@ test "a voyage is stranded once it has wasted more than the spare water" {
   expect wasteful.spent() == 11 and waste > 0
 
   var enough = launch(chart, u8(waste)), short = launch(chart, u8(waste - 1))
+  expect not would_strand(chart, enough, known("needs"))
+    and would_strand(chart, short, known("needs"))
   enough.play(known("needs"), words)
   short.play(known("needs"), words)
   expect not is_stranded(chart, enough) and is_stranded(chart, short)
