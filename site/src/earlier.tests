@@ -125,7 +125,7 @@ fn open_after_a_year(width: Int, height: Int) -> BrowserTab {
 
 test "a year of earlier days moves no other canal, and few of them are drawn at first" {
   set_time_limit(300s)
-  (width, height) = each((320, 568), (390, 844), (600, 960), (1280, 800), (1920, 1200))
+  (width, height) = each((320, 568), (375, 667), (390, 844), (600, 960), (1280, 800), (1920, 1200))
   others = css(".today .choice, dialog > .canals .choice")
   fresh = open_tab("/", browser: "another")
   fresh.resize(width, height)
@@ -138,6 +138,18 @@ test "a year of earlier days moves no other canal, and few of them are drawn at 
   expect frame.y + frame.height <= F64(height) and not tab.overflows_horizontally(css("dialog"))
   one_line = tab.bounding_box(css("[aria-label='First Lift'] b")).height
   expect tab.bounding_boxes(css(".earlier b")).all(title => title.height <= one_line + 2.0)
+}
+
+test "a phone has two canals in a row, so the earlier days begin on its second screen" {
+  set_time_limit(120s)
+  tab = open_after_a_year(each(360, 375, 414), 667)
+  for list in ["dialog > .canals", ".earlier"] {
+    cards = tab.bounding_boxes(css("{list} .choice"))
+    expect cards[0].y == cards[1].y and cards[1].y < cards[2].y
+  }
+
+  expect tab.bounding_box(css(".earlier h3")).y < 2.0 * 667.0
+  expect not tab.overflows_horizontally(css("dialog"))
 }
 
 test "scrolling through a year of earlier days passes each in turn, and the oldest can be opened" {

@@ -13,6 +13,11 @@
   .picker { --top: max(1rem, 50dvh - 18.5rem) }
 }
 
+/* This leaves a phone room for two canals in a row. */
+@media (max-width: 26rem) {
+  .picker { padding-inline: 0.75rem }
+}
+
 .heading { display: flex; align-items: center; gap: 0.8rem }
 h2 { margin: 0 auto 0 0 }
 .tally { margin: 0; color: var(--muted-foreground) }
