@@ -91,7 +91,7 @@ test "the field keeps only five letters, and Escape clears it" {
 test "the help opens and closes, and keys pressed in it don't reach the word" {
   tab = open_tab("/")
   tab.click("How to play")
-  expect tab.is_visible("Cast off")
+  expect tab.is_visible("Cast off") and tab.is_visible("The reckoning shows where the water went.")
   tab.press("d")
   tab.click("Cast off")
   expect not tab.is_visible("Cast off") and draft(tab) == ""

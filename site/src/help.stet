@@ -28,6 +28,16 @@ pub view Help(on.close) {
       "and the reservoir holds that much and some to spare."
     </p>
     <p>
+      <b>"The reckoning shows where the water went. "</b>
+      "Forecast is what you've spent, plus the least that could still reach the summit, so it starts at par. "
+      "A word's waste is how much it raised the forecast, which can be more than it drew. "
+      "A star limit is struck out once the forecast is over it."
+    </p>
+    <p>
+      "It shows when you've arrived or are stranded, or all along if you switch on Reckoning in the logbook. "
+      "Go back takes back a word and all those after it. That costs no stars, and you keep your best."
+    </p>
+    <p>
       "On the letter keys, green ones move the barge on, a number is what the letter costs, "
       "and faded ones don't lead to a word."
     </p>
