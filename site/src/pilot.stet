@@ -79,7 +79,7 @@ pub fn cheapest_voyage(chart: Chart) -> Voyage {
 }
 
 // From any point in a voyage that arrived, the rest of it drew at least what the chart said.
-proof fn rest_is_no_cheaper(chart: Chart, voyage: Voyage, played: Size) {
+pub proof fn rest_is_no_cheaper(chart: Chart, voyage: Voyage, played: Size) {
   require voyage.canal == chart.canal and voyage.has_arrived() and played <= voyage.moves.size
   require every move in voyage.moves { chart.listed.has(move.word) }
 

@@ -1,5 +1,5 @@
 // What a voyage will spend at best, and how much of that each of its words threw away.
-import ./chart { Chart }
+import ./chart { Chart, no_word_beats }
 import ./pilot { water_to_finish }
 import ./voyage { Voyage, state_after }
 
@@ -18,6 +18,29 @@ pub spec fn forecast_after(chart: Chart, voyage: Voyage, count: Size) -> Int {
   voyage.moves[..count].sum(move => Int(move.water)) + chart.water_needed(then.word, then.barge)
 }
 
+// No way of going on from a voyage arrives on less than its forecast, with any reservoir.
+pub proof fn forecast_is_unbeatable(chart: Chart, voyage: Voyage, later: Voyage) {
+  require voyage.canal == chart.canal and later.canal == chart.canal and later.has_arrived()
+  require voyage.moves.size <= later.moves.size and later.moves[..voyage.moves.size] == voyage.moves
+  require every move in later.moves { chart.listed.has(move.word) }
+  claim later.spent() >= forecast(chart, voyage)
+
+  pilot.rest_is_no_cheaper(chart, later, voyage.moves.size)
+}
+
+// With the same words and a reservoir that holds the forecast, a voyage can arrive on just that.
+pub proof fn forecast_can_be_met(chart: Chart, voyage: Voyage, roomy: Voyage) {
+  require voyage.canal == chart.canal and roomy.canal == chart.canal and roomy.moves == voyage.moves
+  require roomy.reservoir >= forecast(chart, voyage)
+
+  spec finished = pilot.finish(chart, roomy)
+  claim finished.has_arrived() and finished.spent() == forecast(chart, voyage)
+  claim finished.moves[..voyage.moves.size] == voyage.moves
+  claim every i in voyage.moves.size..finished.moves.size {
+    chart.listed.has(finished.moves[i].word)
+  }
+}
+
 // How much each word raised the forecast.
 pub fn wastes(chart: Chart, voyage: Voyage) -> List<Int> {
   require voyage.canal == chart.canal
@@ -32,7 +55,13 @@ pub fn wastes(chart: Chart, voyage: Voyage) -> List<Int> {
   claim result.sum() == forecast(chart, voyage) - chart.par()
 
   var found = List<Int>(), needed = chart.par()
-  for move in voyage.moves {
+  for at, move in voyage.moves {
+    invariant every waste in found { waste >= 0 }
+    invariant found.sum() == forecast_after(chart, voyage, at) - chart.par()
+
+    // What the word drew and what's needed after it can't be less than what was needed before.
+    spec before = state_after(voyage.canal, voyage.moves, at)
+    proof no_word_beats(chart, before.word, before.barge, move.word)
     still_needed = chart.water_needed(move.word, move.barge)
     found.push(move.water + still_needed - needed)
     needed = still_needed

@@ -5,7 +5,7 @@ import ./chart { Chart, par_goes_by_the_canal }
 import ./lexicon
 import ./pilot
 import ./rating { Stars, earned, stars_for }
-import ./reckoning
+import ./reckoning { forecast_after }
 import ./voyage { Voyage }
 import ./word { Word, water_between }
 
@@ -76,7 +76,7 @@ pub fn Session.is_stranded(self) -> Bool {
 }
 
 pub fn Session.forecast(self) -> Int {
-  claim result == reckoning.forecast_after(@chart, @voyage, @voyage.moves.size)
+  claim result == forecast_after(@chart, @voyage, @voyage.moves.size)
   claim if @voyage.moves.is_empty() { result == @chart.par() }
   claim if @voyage.has_arrived() { result == @voyage.spent() }
   claim (result > @voyage.reservoir) == @is_stranded()
@@ -85,7 +85,10 @@ pub fn Session.forecast(self) -> Int {
 }
 
 pub fn Session.wastes(self) -> List<Int> {
-  claim result == reckoning.wastes(@chart, @voyage)
+  claim every i, waste in result {
+    waste == forecast_after(@chart, @voyage, i + 1) - forecast_after(@chart, @voyage, i)
+  }
+
   claim result.size == @voyage.moves.size and every waste in result { waste >= 0 }
   claim result.sum() == @forecast() - @chart.par()
   claim if @voyage.has_arrived() { result.sum() == @voyage.spent() - @chart.par() }
