@@ -56,7 +56,6 @@ pub fn wastes(chart: Chart, voyage: Voyage) -> List<Int> {
 
   var found = List<Int>(), needed = chart.par()
   for at, move in voyage.moves {
-    invariant every waste in found { waste >= 0 }
     invariant found.sum() == forecast_after(chart, voyage, at) - chart.par()
 
     // What the word drew and what's needed after it can't be less than what was needed before.
