@@ -2,7 +2,7 @@
 
 A word puzzle in a web page. A five-letter word sets the water in five lock chambers, with A lowest and Z highest. Lift a barge from the river to the summit, on as little water as you can.
 
-Type a word, or tap the letter keys, and press Enter. As you type, the picture shows what each letter costs, which gates would open and where the barge would stop. Hint gives away the best next word a letter at a time. There's a tour of twelve canals and one for each day, and your voyages and best scores are kept in your browser.
+Type a word, or tap the letter keys, and press Enter. As you type, the picture shows what each letter costs, which gates would open and where the barge would stop. Hint gives away the best next word a letter at a time. The reckoning shows which words wasted water, and you can go back to any of them. There's a tour of twelve canals and one for each day, and your voyages and best scores are kept in your browser.
 
     stet run --watch    # serves it at http://127.0.0.1:8080, and needs Node 22.15 or later
     stet prove          # proves the claims
@@ -38,7 +38,7 @@ Decided here:
 
 - A voyage's *forecast* is the water spent, plus the least on which listed words could reach the summit from where it stands, whatever the reservoir holds. So it starts at par. A word's *waste* is how much it raised the forecast, which can be more than it drew.
 - While the reckoning shows, Forecast stands with Spent, Left and Par, each row of the logbook gives its word's waste, and a star's limit is struck out once the forecast exceeds it. While it's hidden, limits are struck out by the water spent.
-- It always shows from the moment that a word takes the barge to the summit or strands it. Otherwise it follows the logbook's switch, "Reckoning", which starts off. That's one setting for all canals and tabs, and it outlasts a reload. It's saved apart from the voyages, and changes only what's shown.
+- It always shows from the moment that a word takes the barge to the summit or strands it. Otherwise it follows the logbook's switch, "Reckoning", which starts off. That's one setting for all canals and tabs, and it outlasts a reload. It's saved apart from the voyages, and changes only what's shown. Using it returns the focus to the word, without scrolling the page.
 - No waste or forecast is shown for a word that's only typed, or in "A cheapest route". But whatever the switch says, a typed word that would be accepted and leave the barge stranded gets a warning. It can still be played.
 - "Go back", on each row of the logbook, takes back that word and all later ones, as that many Undos would. It costs no stars, and keeps the best. The second click of a double click is ignored, since by then another row may be under the pointer.
 - Over par, the verdict names the word that wasted the most, or the earliest of those that tie, and "Retry from" goes back at its row. The copied result lists each word's waste, and gives away no word.
@@ -60,12 +60,16 @@ For any canal and any word list:
 - **Par.** No voyage of listed words reaches the summit on less than par, and there's one that reaches it on exactly par. This applies whenever each gate has some word that opens it. That the built-in list always has one is only tested, for every river and summit letter.
 - **The preview.** A half-typed word never shows more cost or more progress than any way of finishing it. It shows exactly the cost of its letters and the progress that they decide.
 - **The letter keys.** A key's cost is the steps that its letter would raise. It's green exactly when that letter would take the barge further, and faded exactly when no listed word goes on that way. A green key may still be faded, or cost more than is left. Once five letters are typed, all are faded, and none is green or has a cost.
+- **Forecast.** No way of going on with listed words arrives on less than a voyage's forecast, and one arrives on exactly that, given a reservoir that holds it.
+- **Waste.** A word's waste is how much it raised the forecast, and is never negative. A voyage's wastes add up to its forecast less par, which at the summit is the water spent over par. The worst word is the earliest with the most waste, and there's none exactly when nothing was wasted.
+- **The warning.** A word is judged to strand the barge exactly when playing it would, and its remark is then never good news. The remark's wording is only tested.
 - **Stars.** Three are for at most a quarter of the spare, and two for at most half, and the limits in the logbook agree. Using less water never earns fewer.
 
 For the game on the page, with the built-in list:
 
 - **It stays together.** After every handler, the puzzle, the chart and the voyage are of one canal, the reservoir is par and that puzzle's spare, and every word played is listed. That's a claim on the type of the page's one var for them, so it also binds handlers that are added later.
 - **Being stranded.** A voyage counts as stranded exactly when no listed words could finish it.
+- **Going back** keeps exactly the moves before that row, on the same canal and reservoir. Such a voyage hasn't arrived, and recording one that hasn't changes no best.
 - **Hints.** There's one unless the barge has arrived or is stranded. Its word would be accepted, moves the barge and begins a cheapest way to finish. It's given away one letter beyond what the draft has right.
 - **Recording.** A best changes exactly when a voyage has arrived, and there's no best yet or it used less water. It's then that voyage's water and stars, and so is never under par. Other canals' words and bests are left alone.
 - **Resuming.** Whatever words were saved, they're played in order by the same rules, up to the first that can't be. A voyage that's recorded and then resumed comes back whole. The trip through JSON and the browser's storage is only tested.
@@ -77,14 +81,15 @@ For the game on the page, with the built-in list:
 - **Which canal an id has.** The tour's canals, spares and pars are written out in atlas.tests, which also pins the canal of every date from 2007 to 2045, and a week's pars. It also checks that from February 2027 the first word changes every day, and that each week is varied.
 - **The word list:** that it has just the words of words.txt.
 - **The device's date,** in time zones on both sides of UTC, and across midnight.
-- **The handlers:** that each control makes the right move, opens the right canal and saves. Two tabs are compared with a plain model as they take turns to play, undo, restart, choose and reload. Storage that's full or damaged has tests too. The browser has no lock, so two tabs that save within a few milliseconds could lose one change. If a tab's save fails and another tab then saves, the first can't save until it's reloaded. It says that it couldn't save.
+- **The handlers:** that each control makes the right move, opens the right canal and saves. Two tabs are compared with a plain model as they take turns to play, undo, go back, restart, use the switch, choose and reload. Storage that's full or damaged has tests too. The browser has no lock, so two tabs that save within a few milliseconds could lose one change. If a tab's save fails and another tab then saves, the first can't save until it's reloaded. It says that it couldn't save.
+- **The reckoning on the page:** when it shows, which limits it strikes out, the verdict and the copied result, and that each button goes back at its own row. The switch is tested to leave the save's text as it was, and to let typing go on.
 - **A year of earlier days:** that it moves no other canal, that only the days near the screen are drawn, and that scrolling reaches them all, on a phone too.
 - **The logbook's newest word:** that it's in sight after each kind of change, in three sizes of window, while the page and the focus stay put.
 - **Spelling:** that letters go at the end of the word however it was clicked or tabbed to, and that Enter then plays it.
 - **The drawn barge** never gets ahead of the real one, and always catches up. That's checked after each event in the page tests.
 - **What's on the screen:** the picture, the figures, the messages, the keys and fitting a phone. Page tests read these back and compare them with answers worked out by hand.
 
-The route finder is also compared with a plain search on generated canals. The colors, the look and the animations were only checked by eye, from still pictures.
+The route finder, the forecast and the wastes are also compared with a plain search on generated canals. The colors, the look and the animations were only checked by eye, from still pictures.
 
 ## The code
 
@@ -94,6 +99,7 @@ All of it is in site/src.
 |-|-|
 | word, canal, voyage | The rules of play |
 | chart, pilot | The cheapest route, the reservoir, hints, and the proofs about par |
+| reckoning | The forecast, each word's waste and the worst of them |
 | session, progress | A puzzle with its chart and voyage, and what's saved of it |
 | sketch, rating, advice | The preview's sums, the marks on the keys, stars and messages |
 | lexicon, atlas, rota | The word list, the canals, and which one each date has |
@@ -106,4 +112,5 @@ It uses Stet's look, icons, dialog and toasts. It leaves out these parts:
 - extra/undo, since a voyage is already the list of its moves, and that list has to outlast a reload.
 - extra/data_table, since the logbook is a short list in a fixed order, with nothing to sort or filter.
 - widgets/combobox, since a list of matching words would do the player's thinking for them.
+- widgets/tooltips, since "Go back" is labeled in words, and its `title` only adds detail.
 - widgets/shortcuts, since every letter key spells, and there are no commands to list.
