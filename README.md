@@ -2,7 +2,7 @@
 
 A word puzzle in a web page. A five-letter word sets the water in five lock chambers, with A lowest and Z highest. Lift a barge from the river to the summit, on as little water as you can.
 
-Type a word, or tap the letter keys, and press Enter. As you type, the picture shows what each letter costs, which gates would open and where the barge would stop. Hint gives away the best next word a letter at a time. The reckoning shows which words wasted water, and you can go back to any of them. There's a tour of twelve canals and one for each day, and your voyages and best scores are kept in your browser.
+Type a word, or tap the letter keys, and press Enter. As you type, the picture shows what each letter costs, which gates would open and where the barge would stop. Hint gives away the best next word a letter at a time. The reckoning shows which words wasted water, and you can go back to any of them. Drop takes out a word that didn't move the barge, and keeps the later ones. There's a tour of twelve canals and one for each day, and your voyages and best scores are kept in your browser.
 
     stet run --watch    # serves it at http://127.0.0.1:8080, and needs Node 22.15 or later
     stet prove          # proves the claims
@@ -42,6 +42,15 @@ Decided here:
 - No waste or forecast is shown for a word that's only typed, or in "A cheapest route". But whatever the switch says, a typed word that would be accepted and leave the barge stranded gets a warning. It can still be played.
 - "Go back", on each row of the logbook, takes back that word and all later ones, as that many Undos would. It costs no stars, and keeps the best. The second click of a double click is ignored, since by then another row may be under the pointer.
 - Over par, the verdict names the word that wasted the most, or the earliest of those that tie, and "Retry from" goes back at its row. The copied result lists each word's waste, and gives away no word.
+
+### Dropping a word
+
+- "Drop" is on each row of the logbook that says "gate shut", with or without the reckoning, and whether the barge is sailing, stranded or at the summit. It takes that word out, and the voyage goes on with the others, in their order.
+- Dropping leaves the barge where it had got to. It never raises Spent, and never loses a best or makes one worse.
+- The word's water goes back in the reservoir, and the next word then draws the steps that it raises from the word now before it, since the water spent is always exactly the steps raised. So Spent can fall by more or less than the dropped word drew, or stay as it was.
+- If the next word only put the levels back as they were before the dropped one, it goes too, since a word that's already set can't be played. So dropping FADED from FACED, FADED, FACED leaves one FACED. Such a word never moved the barge either.
+- It costs no stars, and a finish that's been made cheaper counts like any other. The shorter voyage is saved, and Undo doesn't bring a dropped word back.
+- As after Undo, a half-typed word is cleared, a sailing barge goes straight to its stop, and the focus returns to the word unless the barge has arrived. A double click drops once.
 
 ## Limits
 
