@@ -57,6 +57,12 @@ pub fn Session.go_back(edit self, row: Size) {
   @voyage.go_back(row)
 }
 
+pub fn Session.drop_word(edit self, row: Size) {
+  require row < @voyage.moves.size and @voyage.got_nowhere(row)
+
+  @voyage.drop_word(row)
+}
+
 pub fn Session.start_over(edit self) {
   claim @voyage.moves.is_empty() and @puzzle == old @puzzle
 

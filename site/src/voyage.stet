@@ -114,6 +114,30 @@ pub fn Voyage.go_back(edit self, row: Size) {
   @moves.truncate(row)
 }
 
+// Whether the word in this row of the log left the barge where it was.
+pub fn Voyage.got_nowhere(self, row: Size) -> Bool {
+  require row < @moves.size
+
+  @moves[row].barge == state_after(@canal, @moves, row).barge
+}
+
+// Takes out a word that got nowhere, as if it had never been played.
+pub fn Voyage.drop_word(edit self, row: Size) {
+  require row < @moves.size and @got_nowhere(row)
+
+  levels = state_after(@canal, @moves, row).word
+  _ = @moves.remove(row)
+  if row == @moves.size { return }
+
+  // The next word now starts from other levels. If they're its own, it can't be played at all.
+  next = @moves[row].word
+  if next == levels {
+    _ = @moves.remove(row)
+  } else {
+    @moves[row].water = water_between(levels, next)
+  }
+}
+
 // A canal and the words are enough to work out the moves, so only the words have to be saved.
 pub proof fn same_words_same_moves(one: Voyage, other: Voyage, count: Size) {
   require one.canal == other.canal and count <= one.moves.size and count <= other.moves.size

@@ -60,3 +60,65 @@ test "going back gives the voyage from before that word, as that many undos do" 
   voyage.go_back(row)
   expect voyage == before[row] and voyage == undone
 }
+
+// The river is at J and the summit at R.
+const first_lift = Canal { river_level: 9, first_word: known("canal"), summit_level: 17, posted: 6 }
+
+fn sailed(texts: Str) -> Voyage {
+  var voyage = Voyage(first_lift, 51)
+  for text in texts.words() { voyage.play(known(text), words) }
+  voyage
+}
+
+test "after a drop, the next word draws what it raises from the word now before it" {
+  // CAMEL draws 4 each time. Without it, FIELD draws 4 more, and BANAL draws 1 less.
+  (texts, spent, shorter, spent_after) = each(
+    ("camel", 4, "", 0),
+    ("camel decaf", 9, "decaf", 5),
+    ("camel field faced", 22, "field faced", 22),
+    ("camel banal", 5, "banal", 0),
+  )
+  var voyage = sailed(texts)
+  expect voyage.spent() == spent
+  voyage.drop_word(0)
+  expect voyage == sailed(shorter) and voyage.spent() == spent_after
+}
+
+test "a word that only put the levels back goes with the one that's dropped" {
+  (texts, row, shorter) = each(
+    ("camel canal", 0, ""),
+    ("camel canal decaf", 0, "decaf"),
+    ("faced faded faced faded faced", 1, "faced faded faced"),
+    ("decaf beach decaf cabal", 1, "decaf cabal"),
+  )
+  var voyage = sailed(texts)
+  voyage.drop_word(row)
+  expect voyage == sailed(shorter)
+}
+
+// So few words that a voyage often comes back to one.
+type Pick = Int where 0 <= it <= 3
+
+test "a drop is the same as playing the other words afresh" (
+  canal: Canal,
+  others: [Word; 3],
+  picks: List<Pick>,
+) {
+  listed = [canal.first_word] + others[..]
+  var voyage = Voyage(canal, 400)
+  for pick in picks {
+    if voyage.refusal(listed[pick], listed) is none { voyage.play(listed[pick], listed) }
+  }
+
+  for row in 0..voyage.moves.size {
+    if not voyage.got_nowhere(row) { continue }
+    var dropped = copy voyage, afresh = Voyage(canal, 400)
+    dropped.drop_word(row)
+    for i, move in voyage.moves {
+      if i != row and move.word != afresh.word() { afresh.play(move.word, listed) }
+    }
+
+    expect dropped == afresh
+    expect dropped.barge() == voyage.barge() and dropped.spent() <= voyage.spent()
+  }
+}
