@@ -100,6 +100,12 @@ pub fn go_back(row: Size) {
   settle()
 }
 
+pub fn drop_word(row: Size) {
+  @session.drop_word(row)
+  save()
+  settle()
+}
+
 pub fn start_over() {
   @session.start_over()
   save()

@@ -44,6 +44,11 @@ pub fn back_button(number: Int) -> Text {
   css(".logbook .route li:nth-child({number}) button", text: "Go back")
 }
 
+// The "Drop" button of a row, counted likewise.
+pub fn drop_button(number: Int) -> Text {
+  css(".logbook .route li:nth-child({number}) button", text: "Drop")
+}
+
 pub fn wasted(tab: BrowserTab) -> Text { tab.texts(css(".waste")).join(", ") }
 
 pub fn struck_out(tab: BrowserTab) -> List<Text> { tab.texts(css(".missed")) }

@@ -44,7 +44,8 @@ pub view Logbook() {
         <Route
           voyage={game.attempt}
           wastes={if game.shows_reckoning { game.wastes } else { [] }}
-          can_go_back={true}
+          is_editable={true}
+          on.drop_word={game.drop_word(value)}
           on.go_back={game.go_back(value)}
         />
       </div>

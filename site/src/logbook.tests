@@ -131,7 +131,7 @@ test "a row with wide figures fits too" {
 fn expect_rows_fit(tab: BrowserTab) {
   frame = tab.bounding_box(css(".words"))
   parts = tab.bounding_boxes(css(".words li > *"))
-  expect parts.size == 5 * logged(tab).size
+  expect parts.size == 5 * logged(tab).size + tab.count(css(".words .stop", text: "gate shut"))
   for i, part in parts {
     expect frame.x <= part.x and part.x + part.width <= frame.x + frame.width
     expect not parts[..i].any(other => other.overlaps(part))

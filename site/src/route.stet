@@ -4,8 +4,14 @@ import ./voyage { Move, Voyage, state_after }
 import ./word { letter_of }
 
 // `wastes` has one for each word, or is empty if they aren't to be shown.
-pub view Route(voyage: Voyage, wastes: [Int] = [], can_go_back: Bool = false, on.go_back: Size) {
-  <ol class="route" class.two-line={can_go_back}>
+pub view Route(
+  voyage: Voyage,
+  wastes: [Int] = [],
+  is_editable: Bool = false,
+  on.drop_word: Size,
+  on.go_back: Size,
+) {
+  <ol class="route" class.two-line={is_editable}>
     for i, move in voyage.moves key i {
       <Row before={state_after(voyage.canal, voyage.moves, i)} move={move}>
         if wastes.get(i) is some(waste) {
@@ -13,7 +19,16 @@ pub view Route(voyage: Voyage, wastes: [Int] = [], can_go_back: Bool = false, on
             if waste == 0 { "no waste" } else { "wastes {waste}" }
           </span>
         }
-        if can_go_back {
+        if is_editable and voyage.got_nowhere(i) {
+          <button
+            class="ghost drop"
+            title="Take out {move.word.text()}, and go on with the other words"
+            on.click={on.drop_word(i)}
+          >
+            "Drop"
+          </button>
+        }
+        if is_editable {
           <button
             class="back"
             title="Take back {move.word.text()} and every later word"

@@ -16,6 +16,7 @@ test "Go back takes back its row and the later ones, by mouse, touch or keyboard
     :tap => tab.tap(back_button(3))
     :enter | :space => {
       tab.focus(back_button(2))
+      tab.press("tab")  // The row's Drop comes first.
       tab.press("tab")
       tab.press(means.name)
     }
