@@ -1,7 +1,8 @@
 // Dropping a word from the logbook. The first canal's par is 11, and its reservoir holds 51.
 import test_tabs { BrowserTab, css, open_tab, wait }
 import ./helpers {
-  barge_is_at, draft, drop_button, figures, levels, logged, open_with, play, remark, stars, wasted,
+  barge_is_at, draft, drop_button, expect_rows_fit, figures, levels, logged, open_with, play,
+  remark, stars, wasted,
 }
 
 with test_tabs
@@ -124,4 +125,38 @@ test "the next row shows what it now raises, and a finish that's still dearer ke
   tab.click("Drop")
   expect tab.texts(css(".drawn")) == ["5", "28"] and figures(tab) == "33 18 11 33"
   expect tab.texts(css(".route li:nth-child(1) .up")) == ["D", "E"] and bests(tab) == ["best 15"]
+}
+
+test "a double click drops once, on a phone, from a save that's older than Drop" {
+  set_time_limit(120s)
+  tab = open_with(
+    `{"current":"otter_holt","words":{"otter_holt":["OUTER","OTHER","BEGIN"]},"bests":{"otter_holt":{"spent":22,"stars":2}}}`
+  )
+  tab.resize(375, 667)
+  expect figures(tab) == "5 37 10"
+  expect_rows_fit(tab, has_wastes: false)
+  tab.double_click(drop_button(1))
+  expect logged(tab) == ["OTHER", "BEGIN"] and figures(tab) == "4 38 10"
+  expect tab.is_focused("Next word") and bests(tab) == ["best 22"]
+}
+
+// Each FADED takes the next FACED with it, which brings another FADED to its row. The logbook or
+// the page may scroll too, and put some other control under the pointer.
+test "a double click drops once, whatever has come under the pointer" {
+  set_time_limit(120s)
+  (width, height) = each((375, 667), (1280, 800))
+  has_arrived = each(false, true)
+  last = if has_arrived { `"CABAL"` } else { `"CEDED"` }
+  tab = open_with(
+    `{"words":{"first_lift":[` + `"FACED","FADED",`.repeat(12) + `"FACED",` + last + "]}}"
+  )
+  tab.resize(width, height)
+  for number in [20, 14, 12, 10, 8, 6, 4, 2] {
+    before = logged(tab)
+    tab.double_click(drop_button(number))
+    expect logged(tab) == before[2..] and draft(tab) == "" and not tab.is_checked("Reckoning")
+    tab.press("c")
+    expect draft(tab) == if has_arrived { "" } else { "C" }
+    wait(1s)
+  }
 }

@@ -49,6 +49,20 @@ pub fn drop_button(number: Int) -> Text {
   css(".logbook .route li:nth-child({number}) button", text: "Drop")
 }
 
+// Each part of each row lies inside the logbook, and clear of every other.
+pub fn expect_rows_fit(tab: BrowserTab, has_wastes: Bool = true) {
+  frame = tab.bounding_box(css(".words"))
+  parts = tab.bounding_boxes(css(".words li > *"))
+  drops = tab.count(css(".words .stop", text: "gate shut"))
+  expect parts.size == (if has_wastes { 5 } else { 4 }) * logged(tab).size + drops
+  for i, part in parts {
+    expect frame.x <= part.x and part.x + part.width <= frame.x + frame.width
+    expect not parts[..i].any(other => other.overlaps(part))
+  }
+
+  for box in ["html", ".logbook", ".words"] { expect not tab.overflows_horizontally(css(box)) }
+}
+
 pub fn wasted(tab: BrowserTab) -> Text { tab.texts(css(".waste")).join(", ") }
 
 pub fn struck_out(tab: BrowserTab) -> List<Text> { tab.texts(css(".missed")) }

@@ -1,7 +1,7 @@
 // The first canal begins at CANAL. Its par is 11, and it has 40 to spare.
 import test_tabs { BrowserTab, css, open_tab, wait }
 import ./helpers {
-  back_button, barge_is_at, choose, draft, figures, levels, logged, open_with, play, remark,
+  back_button, barge_is_at, choose, draft, expect_rows_fit, figures, levels, logged, open_with, play, remark,
   struck_out, wasted,
 }
 
@@ -125,19 +125,6 @@ test "a row with wide figures fits too" {
   tab.resize(width, height)
   expect tab.texts(css(".drawn")) == ["5", "46"] and wasted(tab) == "no waste, wastes 47"
   expect_rows_fit(tab)
-}
-
-// Each part of each row lies inside the logbook, and clear of every other.
-fn expect_rows_fit(tab: BrowserTab) {
-  frame = tab.bounding_box(css(".words"))
-  parts = tab.bounding_boxes(css(".words li > *"))
-  expect parts.size == 5 * logged(tab).size + tab.count(css(".words .stop", text: "gate shut"))
-  for i, part in parts {
-    expect frame.x <= part.x and part.x + part.width <= frame.x + frame.width
-    expect not parts[..i].any(other => other.overlaps(part))
-  }
-
-  for box in ["html", ".logbook", ".words"] { expect not tab.overflows_horizontally(css(box)) }
 }
 
 // Two canals, each with these 29 words and then `last`. They cost little, and finish neither.

@@ -20,9 +20,13 @@ pub view Route(
           </span>
         }
         if is_editable and voyage.got_nowhere(i) {
+          // A drop brings the next word up to this row. The key gives it a new button, so that the
+          // page ignores the rest of a double click. That mustn't move the focus here either.
           <button
+            key={voyage.moves.size}
             class="ghost drop"
             title="Take out {move.word.text()}, and go on with the other words"
+            on.mousedown={event.prevent_default()}
             on.click={on.drop_word(i)}
           >
             "Drop"
