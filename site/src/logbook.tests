@@ -1,8 +1,8 @@
 // The first canal begins at CANAL. Its par is 11, and it has 40 to spare.
 import test_tabs { BrowserTab, css, open_tab, wait }
 import ./helpers {
-  back_button, barge_is_at, choose, draft, expect_rows_fit, figures, levels, logged, open_with, play, remark,
-  struck_out, wasted,
+  back_button, barge_is_at, choose, draft, drop_button, expect_rows_fit, figures, levels, logged,
+  open_with, play, remark, struck_out, wasted,
 }
 
 with test_tabs
@@ -127,6 +127,23 @@ test "a row with wide figures fits too" {
   expect_rows_fit(tab)
 }
 
+test "Drop fits beside wide figures, well away from Go back, and makes no row taller" {
+  set_time_limit(120s)
+  (width, height) = each((320, 568), (360, 700), (375, 667), (1280, 800))
+  tab = open_with(`{"words":{"first_lift":[` + `"BANAL","CANAL",`.repeat(3) + `"CANDY","DECAF"]}}`)
+  tab.resize(width, height)
+  tab.click("Reckoning")
+  expect wasted(tab).ends_with("wastes 11, wastes 5")
+  expect_rows_fit(tab)
+
+  // Rows were just under 56 high before they had Drop.
+  expect tab.bounding_boxes(css(".words li")).all(row => row.height < 56.0)
+  drop = tab.bounding_box(drop_button(7))
+  back = tab.bounding_box(back_button(7))
+  expect back.x - (drop.x + drop.width) >= 64.0
+  if width == 375 { expect drop.height >= back.height and drop.width >= 44.0 }
+}
+
 // Two canals, each with these 29 words and then `last`. They cost little, and finish neither.
 fn long_save(last: Str) -> Text {
   words = "[" + `"FACED","FADED",`.repeat(14) + `"FACED",` + last + "]"
@@ -147,6 +164,8 @@ table Change    | words: Int {
   canal         | 30
   canal_back    | 30
   reload        | 30
+  word_to_drop  | 31
+  drop          | 30
   arrival       | 31
 }
 
@@ -164,9 +183,10 @@ test "however far back it was scrolled, each change shows the newest word, and t
     tab.scroll_by(css(".board"), 0.0, 2000.0)
     top = page_top(tab)
     match change {
-      :word | :word_again => play(tab, "faced")
+      :word | :word_again | :word_to_drop => play(tab, "faced")
       :undo => tab.click("Undo")
       :go_back => tab.click(back_button(31))
+      :drop => tab.click(drop_button(29))
       :word_there => tab.store(:local, "alphabet-canal-locks", long_save(`"FADED","FACED"`))
       :undo_there => tab.store(:local, "alphabet-canal-locks", long_save(`"FADED"`))
       :swapped_there => tab.store(:local, "alphabet-canal-locks", long_save(`"CEDED"`))
