@@ -1,7 +1,10 @@
 // Compares the page with a plain model of the rules in README.md, which calls none of its code.
 import random
 import test_tabs { BrowserTab, css, open_tab }
-import ./helpers { back_button, choose, figures, levels, logged, play, struck_out, style, wasted }
+import ./helpers {
+  back_button, choose, drop_button, figures, levels, logged, open_with, play, struck_out, style,
+  wasted,
+}
 
 with test_tabs
 
@@ -37,6 +40,24 @@ fn Model.after(self, word: Str) -> Position {
 fn Model.allows(self, word: Str) -> Bool {
   next = @after(word)
   word != "AAAAT" and next.flight != @position().flight and next.spent <= @site.par + @site.spare
+}
+
+// The rows, counting from 1, whose words left the barge where it was.
+fn Model.idle_rows(self) -> List<Int> {
+  stops = List.filled_by(
+    @words.size + 1,
+    count => Model { site: @site, words: @words[..count] }.position().barge,
+  )
+  List.filled_by(@words.size, i => i + 1).filter(number => stops[number] == stops[number - 1])
+}
+
+fn Model.without(self, number: Int) -> Model {
+  var shorter = Model { site: @site, words: [] }
+  for i, word in @words {
+    if i + 1 != number and word != shorter.position().flight[1..6] { shorter.words.push(word) }
+  }
+
+  shorter
 }
 
 fn Model.stars(self, spent: Int) -> Int {
@@ -106,6 +127,7 @@ fn compare(tab: BrowserTab, model: Model, is_switched_on: Bool) {
   expect tab.texts(css(".briefing h2")) == [model.site.title]
   expect levels(tab) == now.flight and logged(tab) == model.words
   expect tab.is_checked("Reckoning") == is_switched_on
+  expect tab.count(css("button", text: "Drop")) == model.idle_rows().size
 
   at_best = model.forecast_after(model.words.size)
   limits = [4, 2, 1].map(part => model.site.par + model.site.spare / part)
@@ -204,4 +226,28 @@ test "two tabs that play, undo, go back, restart, switch, choose and reload agre
 
   expect kept.bests.size == 2  // Or else this walk is too dull to show much.
   for tab in tabs { compare_bests(tab, kept) }
+}
+
+// These end at the summit, stranded and afloat, and each comes back to a word.
+test "whichever row is dropped, both tabs agree with the model" {
+  set_time_limit(300s)
+  (site, id, texts) = each(
+    (Site.first, "first_lift", "CABAL BEGIN CABAL DECAF CABAL"),
+    (Site.otter, "otter_holt", "BEGIN CABAL DECAF CABAL DECAF CABAL"),
+    (Site.otter, "otter_holt", "BEGIN CABAL BEGIN"),
+  )
+  model = Model { site, words: texts.words().list().map(text => Text(text)) }
+  save = `{"current":"` + id + `","words":{"` + id + `":["` + model.words.join(`","`) + `"]}}`
+  tabs = [open_with(save), open_tab("/")]
+  expect model.idle_rows().size >= 2
+  for number in model.idle_rows() {
+    tabs[0].store(:local, "alphabet-canal-locks", save)
+    for tab in tabs { compare(tab, model, false) }
+    tabs[number % 2].click(drop_button(number))
+    for tab in tabs { compare(tab, model.without(number), false) }
+
+    var kept = Kept {}
+    kept.save(model.without(number))
+    compare_bests(tabs[0], kept)
+  }
 }
