@@ -92,6 +92,7 @@ test "the help opens and closes, and keys pressed in it don't reach the word" {
   tab = open_tab("/")
   tab.click("How to play")
   expect tab.is_visible("Cast off") and tab.is_visible("The reckoning shows where the water went.")
+  expect tab.is_visible("Drop takes out a word that didn't move the barge.")
   tab.press("d")
   tab.click("Cast off")
   expect not tab.is_visible("Cast off") and draft(tab) == ""

@@ -38,6 +38,11 @@ pub view Help(on.close) {
       "Go back takes back a word and all those after it. That costs no stars, and you keep your best."
     </p>
     <p>
+      <b>"Drop takes out a word that didn't move the barge. "</b>
+      "Your other words draw as if you'd never played it, and it costs no stars. "
+      "If the next word only put the levels back, that goes too."
+    </p>
+    <p>
       "On the letter keys, green ones move the barge on, a number is what the letter costs, "
       "and faded ones don't lead to a word."
     </p>
