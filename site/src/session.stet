@@ -6,7 +6,7 @@ import ./lexicon
 import ./pilot
 import ./rating { Stars, earned, stars_for }
 import ./reckoning { forecast_after }
-import ./voyage { Voyage }
+import ./voyage { Voyage, is_without }
 import ./word { Word, water_between }
 
 pub type Session {
@@ -59,6 +59,12 @@ pub fn Session.go_back(edit self, row: Size) {
 
 pub fn Session.drop_word(edit self, row: Size) {
   require row < @voyage.moves.size and @voyage.got_nowhere(row)
+  claim is_without(@voyage, old @voyage, row) and @puzzle == old @puzzle
+
+  // A drop leaves the player no worse off.
+  claim @voyage.barge() == old @voyage.barge() and @voyage.spent() <= old @voyage.spent()
+  claim @stars() >= old @stars() and @forecast() <= old @forecast()
+  claim if @is_stranded() { old @is_stranded() }
 
   @voyage.drop_word(row)
 }

@@ -117,6 +117,7 @@ pub fn Voyage.go_back(edit self, row: Size) {
 // Whether the word in this row of the log left the barge where it was.
 pub fn Voyage.got_nowhere(self, row: Size) -> Bool {
   require row < @moves.size
+  claim result == not @canal.is_open(@moves[row].word, state_after(@canal, @moves, row).barge)
 
   @moves[row].barge == state_after(@canal, @moves, row).barge
 }
@@ -124,6 +125,11 @@ pub fn Voyage.got_nowhere(self, row: Size) -> Bool {
 // Takes out a word that got nowhere, as if it had never been played.
 pub fn Voyage.drop_word(edit self, row: Size) {
   require row < @moves.size and @got_nowhere(row)
+  claim is_without(self, old self, row)
+  claim @canal == old @canal and @reservoir == old @reservoir
+
+  // Whatever is dropped, the barge is where it was, and no more water is spent.
+  claim @barge() == old @barge() and @spent() <= old @spent()
 
   levels = state_after(@canal, @moves, row).word
   _ = @moves.remove(row)
@@ -135,6 +141,20 @@ pub fn Voyage.drop_word(edit self, row: Size) {
     _ = @moves.remove(row)
   } else {
     @moves[row].water = water_between(levels, next)
+  }
+}
+
+// The shorter voyage has the longer one's other words in order, and each stops where it did. It
+// lacks the word after the row as well exactly when that would already be set.
+pub spec fn is_without(shorter: Voyage, longer: Voyage, row: Size) -> Bool {
+  require row < longer.moves.size
+
+  is_put_back = row + 1 < longer.moves.size
+    and longer.moves[row + 1].word == state_after(longer.canal, longer.moves, row).word
+  gone = if is_put_back { 2 } else { 1 }
+  shorter.moves.size == longer.moves.size - gone and every i, move in shorter.moves {
+    was = longer.moves[if i < row { i } else { i + gone }]
+    move.word == was.word and move.barge == was.barge
   }
 }
 
