@@ -79,8 +79,9 @@ For the game on the page, with the built-in list:
 - **It stays together.** After every handler, the puzzle, the chart and the voyage are of one canal, the reservoir is par and that puzzle's spare, and every word played is listed. That's a claim on the type of the page's one var for them, so it also binds handlers that are added later.
 - **Being stranded.** A voyage counts as stranded exactly when no listed words could finish it.
 - **Going back** keeps exactly the moves before that row, on the same canal and reservoir. Such a voyage hasn't arrived, and recording one that hasn't changes no best.
+- **Dropping** is allowed exactly for a word that left the barge's gate shut. It keeps the other words in order, each with its stop, apart from a next word that would already be set, and each still draws exactly the steps that it raises. The barge stays where it was, on the same canal and reservoir. Spent and the forecast never rise, the stars never fall, and a barge that wasn't stranded still isn't.
 - **Hints.** There's one unless the barge has arrived or is stranded. Its word would be accepted, moves the barge and begins a cheapest way to finish. It's given away one letter beyond what the draft has right.
-- **Recording.** A best changes exactly when a voyage has arrived, and there's no best yet or it used less water. It's then that voyage's water and stars, and so is never under par. Other canals' words and bests are left alone.
+- **Recording.** A best changes exactly when a voyage has arrived, and there's no best yet or it used less water. It's then that voyage's water and stars, and so is never under par. No best is ever lost or made dearer. Other canals' words and bests are left alone.
 - **Resuming.** Whatever words were saved, they're played in order by the same rules, up to the first that can't be. A voyage that's recorded and then resumed comes back whole. The trip through JSON and the browser's storage is only tested.
 - **Earlier days.** The days that are found in a save are exactly those before today that have a saved word or a best, each once, newest first. That Canals draws them and opens them is only tested.
 - **Canals.** An id finds only the puzzle with that id. Every daily canal has 24 to spare, climbs from a shut gate, and can't be finished on less than 8 steps of water. From 1 February 2027 on, each date's canal differs from that of each of the 365 dates before it.
@@ -92,6 +93,7 @@ For the game on the page, with the built-in list:
 - **The device's date,** in time zones on both sides of UTC, and across midnight.
 - **The handlers:** that each control makes the right move, opens the right canal and saves. Two tabs are compared with a plain model as they take turns to play, undo, go back, restart, use the switch, choose and reload. Storage that's full or damaged has tests too. The browser has no lock, so two tabs that save within a few milliseconds could lose one change. If a tab's save fails and another tab then saves, the first can't save until it's reloaded. It says that it couldn't save.
 - **The reckoning on the page:** when it shows, which limits it strikes out, the verdict and the copied result, and that each button goes back at its own row. The switch is tested to leave the save's text as it was, and to let typing go on.
+- **Drop on the page:** which rows have it, that each button drops its own row and saves, and that a double click drops once. Two tabs are compared with the plain model after a drop. Rows are measured from 320 wide up, to see that they fit and are no taller, and that Drop is well away from Go back.
 - **A year of earlier days:** that it moves no other canal, that only the days near the screen are drawn, and that scrolling reaches them all, on a phone too.
 - **The logbook's newest word:** that it's in sight after each kind of change, in three sizes of window, while the page and the focus stay put.
 - **Spelling:** that letters go at the end of the word however it was clicked or tabbed to, and that Enter then plays it.
@@ -121,5 +123,5 @@ It uses Stet's look, icons, dialog and toasts. It leaves out these parts:
 - extra/undo, since a voyage is already the list of its moves, and that list has to outlast a reload.
 - extra/data_table, since the logbook is a short list in a fixed order, with nothing to sort or filter.
 - widgets/combobox, since a list of matching words would do the player's thinking for them.
-- widgets/tooltips, since "Go back" is labeled in words, and its `title` only adds detail.
+- widgets/tooltips, since "Drop" and "Go back" are labeled in words, and a `title` only adds detail.
 - widgets/shortcuts, since every letter key spells, and there are no commands to list.
