@@ -160,3 +160,13 @@ test "a double click drops once, whatever has come under the pointer" {
     wait(1s)
   }
 }
+
+test "on a phone, a drop far down the logbook brings the word back into sight" {
+  set_time_limit(120s)
+  tab = open_with(`{"words":{"first_lift":[` + `"FACED","FADED",`.repeat(6) + `"CEDED"]}}`)
+  tab.resize(375, 667)
+  tab.hover(drop_button(13))
+  expect tab.bounding_box("Next word").y < 0.0
+  tab.click(drop_button(13))
+  expect logged(tab).size == 12 and tab.bounding_box("Next word").y >= 0.0
+}

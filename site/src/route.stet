@@ -26,7 +26,7 @@ pub view Route(
             key={voyage.moves.size}
             class="ghost drop"
             title="Take out {move.word.text()}, and go on with the other words"
-            on.mousedown={event.prevent_default()}
+            on.mousedown={if event.click_count > 1 { event.prevent_default() }}
             on.click={on.drop_word(i)}
           >
             "Drop"
