@@ -22,7 +22,7 @@ li { display: flex; align-items: center; gap: 0.5rem; margin: 0 }
 
 .two-line li {
   display: grid;
-  grid-template: "letters letters letters drawn back" "stop drop waste waste back" 1.2rem / auto auto auto 1fr auto;
+  grid-template: "letters drop drawn back" "stop drop waste back" 1.2rem / auto auto 1fr auto;
   gap: 2px 0;
   padding: 4px 0;
 }
@@ -51,22 +51,21 @@ li { display: flex; align-items: center; gap: 0.5rem; margin: 0 }
 /* Its ring is drawn inside, where the box that scrolls can't clip it. */
 .back { grid-area: back; margin-left: 0.6rem; padding: 0 0.45rem; font-size: 0.8rem; outline-offset: -2px }
 
-/* Drop is outlined where Go back is filled, and the row's figures keep them apart. In a narrow logbook
-   it's tucked in beside "gate shut", which leaves just enough room for a scroll bar. */
+/* Drop is outlined where Go back is filled, and the row's figures keep them apart. */
 .drop {
   grid-area: drop;
-  justify-self: start;
-  min-height: 0;
-  height: 1.3rem;
-  margin: -1px 2px -1px 0.25rem;
-  padding: 0 0.25rem;
+  margin-left: 0.4rem;
+  padding: 0 0.5rem;
   border: 1px solid color-mix(in srgb, currentColor 45%, transparent);
   font-size: 0.8rem;
   outline-offset: -2px;
 }
 
-/* Most phones have room to give it a column of its own, and a size that suits a finger. */
-@container (min-width: 19.25rem) {
-  .two-line li { grid-template: "letters drop drawn back" "stop drop waste back" 1.2rem / auto auto 1fr auto }
-  .drop { height: 2rem; margin: 0 0 0 0.4rem; padding: 0 0.5rem }
+/* A narrow logbook tucks it in beside "gate shut", which leaves just enough room for a scroll bar. */
+@container (max-width: 19.25rem) {
+  .two-line li {
+    grid-template: "letters letters letters drawn back" "stop drop waste waste back" 1.2rem / auto auto auto 1fr auto;
+  }
+
+  .drop { justify-self: start; min-height: 0; height: 1.3rem; margin: -1px 2px -1px 0.25rem; padding: 0 0.25rem }
 }
