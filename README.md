@@ -59,39 +59,42 @@ Decided here:
 
 ## What's proved
 
-These hold in every call that returns. They don't say that a call does return, or what a view draws.
+The proofs cover the answers that the game works out. They don't rule out a crash or a hang. That each control does the right thing, and that the page shows those answers rightly, is only tested.
 
-For any canal and any word list:
+For any canal and any word list, so long as each gate has some word that opens it (that the built-in list always has one is only tested):
 
 - **Water.** A word draws exactly the steps that it raises. Playing one never adds water to the reservoir, or overdraws it.
 - **Gates.** The barge passes only gates within the posted difference, and stops only at a shut gate or the summit.
 - **Words.** A word is accepted exactly when it's listed, differs from the levels as they are and can be afforded, and the barge hasn't arrived. A refused word changes nothing.
-- **Par.** No voyage of listed words reaches the summit on less than par, and there's one that reaches it on exactly par. This applies whenever each gate has some word that opens it. That the built-in list always has one is only tested, for every river and summit letter.
+- **Par.** No voyage of listed words reaches the summit on less than par, and there's one that reaches it on exactly par.
 - **The preview.** A half-typed word never shows more cost or more progress than any way of finishing it. It shows exactly the cost of its letters and the progress that they decide.
 - **The letter keys.** A key's cost is the steps that its letter would raise. It's green exactly when that letter would take the barge further, and faded exactly when no listed word goes on that way. A green key may still be faded, or cost more than is left. Once five letters are typed, all are faded, and none is green or has a cost.
-- **Forecast.** No way of going on with listed words arrives on less than a voyage's forecast, and one arrives on exactly that, given a reservoir that holds it.
+- **Forecast.** No way of playing on with listed words arrives on less than the forecast, and one arrives on exactly that, if the reservoir holds it. Dropping a word or taking one back can still lower it.
 - **Waste.** A word's waste is how much it raised the forecast, and is never negative. A voyage's wastes add up to its forecast less par, which at the summit is the water spent over par. The worst word is the earliest with the most waste, and there's none exactly when nothing was wasted.
-- **The warning.** A word is judged to strand the barge exactly when playing it would, and its remark is then never good news. The remark's wording is only tested.
+- **The warning.** A typed word is judged to strand the barge exactly when playing it would, and its remark is then marked as bad news. That the remark says "stranded", and says it of no other word, is only tested.
 - **Stars.** Three are for at most a quarter of the spare, and two for at most half, and the limits in the logbook agree. Using less water never earns fewer.
 
 For the game on the page, with the built-in list:
 
-- **It stays together.** After every handler, the puzzle, the chart and the voyage are of one canal, the reservoir is par and that puzzle's spare, and every word played is listed. That's a claim on the type of the page's one var for them, so it also binds handlers that are added later.
-- **Being stranded.** A voyage counts as stranded exactly when no listed words could finish it.
-- **Going back** keeps exactly the moves before that row, on the same canal and reservoir. Such a voyage hasn't arrived, and recording one that hasn't changes no best.
-- **Dropping** is allowed exactly for a word that left the barge's gate shut. It keeps the other words in order, each with its stop, apart from a next word that would already be set, and each still draws exactly the steps that it raises. The barge stays where it was, on the same canal and reservoir. Spent and the forecast never rise, the stars never fall, and a barge that wasn't stranded still isn't.
-- **Hints.** There's one unless the barge has arrived or is stranded. Its word would be accepted, moves the barge and begins a cheapest way to finish. It's given away one letter beyond what the draft has right.
-- **Recording.** A best changes exactly when a voyage has arrived, and there's no best yet or it used less water. It's then that voyage's water and stars, and so is never under par. No best is ever lost or made dearer. Other canals' words and bests are left alone.
-- **Resuming.** Whatever words were saved, they're played in order by the same rules, up to the first that can't be. A voyage that's recorded and then resumed comes back whole. The trip through JSON and the browser's storage is only tested.
-- **Earlier days.** The days that are found in a save are exactly those before today that have a saved word or a best, each once, newest first. That Canals draws them and opens them is only tested.
-- **Canals.** An id finds only the puzzle with that id. Every daily canal has 24 to spare, climbs from a shut gate, and can't be finished on less than 8 steps of water. From 1 February 2027 on, each date's canal differs from that of each of the 365 dates before it.
+- **Canals are never mixed up.** Whatever the player does, par, the hints and the voyage belong to the canal that's open. The reservoir holds that canal's par and spare, and every word played is listed.
+- **Being stranded.** The barge counts as stranded exactly when no further listed words could take it to the summit on the water that's left.
+- **Going back** keeps exactly the words before that row, on the same canal and reservoir. It changes no best.
+- **Dropping** is allowed exactly for a word that left the barge's gate shut. If the next word only put the levels back, that goes too. The other words keep their order and their stops, and each draws exactly the steps that it now raises. The barge stays where it was, on the same canal and reservoir. Spent and the forecast never rise, the stars never fall, and a barge that wasn't stranded still isn't.
+- **Hints.** There's one unless the barge has arrived or is stranded. Its word would be accepted, moves the barge and begins a cheapest way to finish. Hint keeps the typed letters as far as they agree with that word, and gives the next one.
+- **Daily canals.** Each has 24 to spare, starts with the barge on the river at a shut gate, and has its summit above its river. None can be finished on less than 8 steps of water. From 1 February 2027 on, each date's canal differs from that of each of the 365 dates before it.
+
+The next three are proved of the words and bests in the page's memory. **That they reach the browser's storage and come back is only tested, and can fail.** So a best can still be lost by a damaged save, a save that fails, or two tabs that save at once.
+
+- **Bests.** Recording a voyage changes its canal's best exactly when it has arrived, and there's no best yet or it used less water. The new best is that voyage's water and stars, and is never under par. Recording never removes a best or makes one dearer, and leaves other canals' words and bests alone.
+- **Resuming.** Whatever words were saved, they're played in order by the same rules, up to the first that can't be. A recorded voyage comes back whole, so long as its canal and the word list haven't changed.
+- **Earlier days** are exactly those before today that have a saved word or a best, each once, newest first.
 
 ## What's only tested
 
-- **Which canal an id has.** The tour's canals, spares and pars are written out in atlas.tests, which also pins the canal of every date from 2007 to 2045, and a week's pars. It also checks that from February 2027 the first word changes every day, and that each week is varied.
+- **Which canal an id has,** and that every canal is found by its id. The tour's canals, spares and pars are written out in atlas.tests, which also pins the canal of every date from 2007 to 2045, and a week's pars. It also checks that from February 2027 the first word changes every day, and that each week is varied.
 - **The word list:** that it has just the words of words.txt.
 - **The device's date,** in time zones on both sides of UTC, and across midnight.
-- **The handlers:** that each control makes the right move, opens the right canal and saves. Two tabs are compared with a plain model as they take turns to play, undo, go back, restart, use the switch, choose and reload. Storage that's full or damaged has tests too. The browser has no lock, so two tabs that save within a few milliseconds could lose one change. If a tab's save fails and another tab then saves, the first can't save until it's reloaded. It says that it couldn't save.
+- **The handlers:** that each control makes the right move, opens the right canal and saves. Two tabs are compared with a plain model as they take turns to play, undo, go back, restart, use the switch, choose and reload. Storage that's full or damaged has tests too. The browser has no lock, so two tabs that save within a few milliseconds could lose one change. If a tab's save fails and another tab then saves, the first can't save until it's reloaded. It says that it couldn't save. Once that notice is dismissed, it doesn't say so again, which is an open bug in [REVIEWS.md](REVIEWS.md).
 - **The reckoning on the page:** when it shows, which limits it strikes out, the verdict and the copied result, and that each button goes back at its own row. The switch is tested to leave the save's text as it was, and to let typing go on.
 - **Drop on the page:** which rows have it, that each button drops its own row and saves, and that a double click drops once. Two tabs are compared with the plain model after a drop. Rows are measured from 320 wide up, to see that they fit and are no taller, and that Drop is well away from Go back.
 - **A year of earlier days:** that it moves no other canal, that only the days near the screen are drawn, and that scrolling reaches them all, on a phone too.
