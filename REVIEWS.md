@@ -32,3 +32,36 @@ Each of these was seen. README.md names all but the first.
 - **Two tabs that save in the same millisecond lose a move,** even on different canals, with no notice. It happened in all ten scripted tries, and once took a new best. One person could hardly do it.
 - **An earlier day can be lost by Drop too.** Dropping the only word of a day that has no best takes it out of Canals, so it can't be reached once another canal is opened.
 - **Real words are refused,** such as ABEAM. So "No route uses less" is true only of the game's list.
+
+## 9 January 2027, at 9083a49
+
+A second review of the same code, which looked where the first didn't. One bug was found, in how stars are drawn. The bug of 8 January is still open, and wasn't tried again.
+
+### What was tried
+
+All of it was in the released page, in Chromium, with emulated touch and device settings. The accessibility tree was read, but no screen reader was used.
+
+- 330 words, a letter at a time, to the summit of the twelve canals and 48 dailies up to October 2030. The picture's levels, gate signs and tank, the preview, the remarks, "A cheapest route" and the copied result all matched a separate model with its own search.
+- High contrast, reduced motion, larger text, and windows from 280 to 1920 wide, with tablets and phones on their sides.
+- Thai, Persian, Arabic, Turkish and Japanese locales, time zones from UTC-11 to UTC+14, plain HTTP, and a processor six times slower.
+- Typing, opening Canals, changing canal and reloading while the barge sails to the summit. Editing shortcuts in the word, and quick taps on neighboring keys.
+- Double presses that open or close a dialog, and second presses on Hint, Undo and "Show a cheapest route". Tabbing through 200 earlier days and back.
+- Quitting the browser, killing it, and clearing its storage during a voyage.
+
+### Bugs
+
+**1. In high contrast, a finish shows three stars whatever it earned, and so do canals that were never played.** The saved stars and the tally are right.
+
+- Input: turn on forced colors, as a Windows contrast theme does. Here it was Chromium's emulation of `forced-colors: active`. With nothing saved, play CANDY, DECAF, BEACH and CABAL on First Lift, and then open Canals.
+- The right answer: two stars in the verdict, since 31 is over the limit of 21 for three. No stars on the other canals. Three, two and one over the logbook's limits.
+- What it did: the verdict had three filled stars, all alike. So did today's daily and the eleven unplayed canals, under "2 of 36 stars". So did each limit, which reads as three stars for "up to 51". Only the open canal's card had the right stars, and its name could hardly be read: black on near black in a dark theme, and white on cream in a light one.
+- Also in that mode, the keys that How to play calls green look like the rest. At the start of First Lift, nothing sets D to P apart.
+
+### For the owner to decide
+
+Each of these was seen, and README.md names none of them.
+
+- **A browser that's killed loses the latest words and best, without a warning.** On First Lift, play CAMEL, then DECAF 12 seconds later, and CABAL 8 seconds after that. When Chromium was killed 1, 8 or 20 seconds after the finish, it came back with only CAMEL, and no best. Quitting it normally kept everything. `stet doc PAGES.saving` says that up to a minute can be lost. README.md's list of the ways to lose a best leaves this out.
+- **A second click on "Show a cheapest route" can wipe the voyage.** At 1280 by 800, after the four words of bug 1, that button goes and "Try again" comes under the right half of where it was. A double click is ignored, but a click 0.8 seconds later empties the logbook, and nothing brings the words back. At 375 by 667, it's "Next canal" that comes under the finger.
+- **A reload can change a tab's canal.** Play CAMEL on First Lift in tab A, open Otter Holt in tab B, and reload A. It shows Otter Holt with an empty logbook. CAMEL is still saved, but it looks lost.
+- **A phone on its side can't show the picture and the keys together.** At 844 by 340 the page opens scrolled down to the word. The barge, the gate signs, the tank and the posted difference are all above the screen.
