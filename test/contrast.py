@@ -1,0 +1,78 @@
+#!/usr/bin/env -S python3 -B
+"""Reads the page back from its pixels, with forced colors on, in a light theme and a dark one."""
+import collections
+import functools
+import string
+
+import chromium
+
+
+@functools.cache
+def luminance(*color):
+    red, green, blue = (
+        part / 255 / 12.92 if part <= 10 else ((part / 255 + 0.055) / 1.055) ** 2.4
+        for part in color
+    )
+    return 0.2126 * red + 0.7152 * green + 0.0722 * blue
+
+
+def contrast(one, other):
+    """WCAG's ratio, which should be at least 3 for a shape, and 4.5 for text."""
+    darker, lighter = sorted([luminance(*one), luminance(*other)])
+    return (lighter + 0.05) / (darker + 0.05)
+
+
+def pixels(picture):
+    return [tuple(pixel) for row in picture for pixel in row]
+
+
+def ground(picture):
+    return collections.Counter(pixels(picture)).most_common(1)[0][0]
+
+
+def greatest_contrast(picture):
+    behind = ground(picture)
+    return max(contrast(pixel, behind) for pixel in pixels(picture))
+
+
+def look_at(tab, selector):
+    return tab.pictures(tab.boxes(selector))
+
+
+def stars(tab, within):
+    """Each row of stars, such as "★★☆", with a space for one that can't be seen."""
+    def read(star):
+        if contrast(star[len(star) // 2][len(star[0]) // 2], star[0][0]) >= 3:
+            return "★"
+        return "☆" if greatest_contrast(star) >= 1.5 else " "
+
+    seen = "".join(map(read, look_at(tab, f"{within} .star-row svg")))
+    return [seen[at:at + 3] for at in range(0, len(seen), 3)]
+
+
+def expect(seen, expected):
+    assert seen == expected, f"saw {seen}, but expected {expected}"
+
+
+def stars_keys_and_cards_can_be_read(tab):
+    expect(stars(tab, ".targets"), ["★★★", "★★☆", "★☆☆"])
+    keys = dict(zip(string.ascii_uppercase, map(ground, look_at(tab, ".key"))))
+    expect("".join(key for key in keys if contrast(keys[key], keys["A"]) >= 3), "DEFGHIJKLMNOP")
+
+    tab.play("CANDY", "DECAF", "BEACH", "CABAL")
+    tab.wait_for("document.querySelector('.verdict')")
+    expect(stars(tab, ".award"), ["★★☆"])
+    tab.click("Canals")
+    expect(stars(tab, ".choice"), ["☆☆☆", "★★☆"] + ["☆☆☆"] * 11)
+    labels = ".choice :is(b, small)"
+    read = zip(tab.texts(labels), look_at(tab, labels), strict=True)
+    expect([text for text, picture in read if greatest_contrast(picture) < 4.5], [])
+
+
+for theme in ["light", "dark"]:
+    for check in [stars_keys_and_cards_can_be_read]:
+        print(theme, check.__name__, flush=True)
+        with chromium.browser() as browser:
+            check(browser.open_tab(
+                forced_colors="active", prefers_color_scheme=theme, prefers_reduced_motion="reduce"
+            ))
