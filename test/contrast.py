@@ -2,6 +2,9 @@
 """Reads the page back from its pixels, with forced colors on, in a light theme and a dark one."""
 import collections
 import functools
+import json
+import pathlib
+import re
 import string
 
 import chromium
@@ -69,8 +72,74 @@ def stars_keys_and_cards_can_be_read(tab):
     expect([text for text, picture in read if greatest_contrast(picture) < 4.5], [])
 
 
+# Every class that a view turns on and off, so that one that's added later is tried too.
+STATES = {"good", "bad"} | {
+    name
+    for file in pathlib.Path("site/src").glob("*.stet")
+    for name in re.findall(r"class\.([\w-]+)=", file.read_text())
+}
+
+# These needn't show: words say the same, or they're a movement or a layout.
+EXCUSED = {"free", "thrifty", "good", "refused", "two-line"}
+
+
+def is_plain_to_see(tab, selector, toggle):
+    """Whether the toggle sharply changes a third of the ink on and round the first match."""
+    left, top, width, height = tab.boxes(selector)[0]
+    box = [left - 3, top - 3, width + 6, height + 6]
+    tab.evaluate(f"window.toggled = document.querySelector({json.dumps(selector)})")
+    pictures = []
+    for _ in range(2):
+        pictures += tab.pictures([box])
+        tab.evaluate(f"toggled.{toggle}")
+
+    pairs = list(zip(*map(pixels, pictures)))
+    paper = pairs[0][0]
+    inked = sum(any(contrast(pixel, paper) >= 2 for pixel in pair) for pair in pairs)
+    return 3 * sum(contrast(*pair) >= 2 for pair in pairs) >= inked
+
+
+def nothing_is_told_by_color_alone(tab):
+    untried, faults = set(STATES), set()
+
+    def inspect(within):
+        # The picture keeps its own colors.
+        for state in STATES:
+            if tab.boxes(f"{within} .{state}"):
+                untried.discard(state)
+            selector = f"{within} .{state}:not(.scene *)"
+            if state not in EXCUSED and tab.boxes(selector):
+                if not is_plain_to_see(tab, selector, f"classList.toggle('{state}')"):
+                    faults.add(f"{state} can't be seen")
+
+        texts = f"{within} :is(h2, h3, p, dt, dd, b, small, button:enabled)"
+        texts += ":not(.unlisted, .unlisted *)"
+        if any(greatest_contrast(picture) < 4.5 for picture in look_at(tab, texts)):
+            faults.add(f"some text in {within} can't be read")
+
+    tab.call("Emulation.setFocusEmulationEnabled", enabled=True)
+    tab.play("DECAF")
+    for draft in ["CABA", "L"]:
+        for letter in draft:
+            tab.click(letter)
+        inspect("main")
+
+    # This strands the barge, and then the next word is too dear.
+    tab.click("Restart")
+    tab.play("DECAF", "DROVE", "ZESTY")
+    inspect("main")
+    tab.click("Canals")
+    inspect("dialog")
+    current = "ariaCurrent = toggled.ariaCurrent != 'true'"
+    if not is_plain_to_see(tab, "[aria-current=true]", current):
+        faults.add("the open canal can't be seen")
+
+    expect(sorted(faults), [])
+    expect(sorted(untried), [])
+
+
 for theme in ["light", "dark"]:
-    for check in [stars_keys_and_cards_can_be_read]:
+    for check in [nothing_is_told_by_color_alone, stars_keys_and_cards_can_be_read]:
         print(theme, check.__name__, flush=True)
         with chromium.browser() as browser:
             check(browser.open_tab(
