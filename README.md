@@ -7,6 +7,7 @@ Type a word, or tap the letter keys, and press Enter. As you type, the picture s
     stet run --watch    # serves it at http://127.0.0.1:8080, and needs Node 22.15 or later
     stet prove          # proves the claims
     stet test           # runs the tests, some of them in Chromium
+    stet test --scripts # also runs those in test/, which need Python
     stet release        # writes the site to site/dist
 
 It's written in Stet, whose pages are experimental. It has only been tried in Chromium.
@@ -51,6 +52,10 @@ Decided here:
 - If the next word only put the levels back as they were before the dropped one, it goes too, since a word that's already set can't be played. So dropping FADED from FACED, FADED, FACED leaves one FACED. Such a word never moved the barge either.
 - It costs no stars, and a finish that's been made cheaper counts like any other. The shorter voyage is saved, and Undo doesn't bring a dropped word back.
 - As after Undo, a half-typed word is cleared, a sailing barge goes straight to its stop, and the focus returns to the word unless the barge has arrived. A double click drops once.
+
+### On the screen
+
+- In high contrast, whatever color alone would tell is told by shape. Earned stars, green keys, the differences at gates that would open, raised letters and the main button are filled in. Bad news is boxed, and the next tile and the open canal's card have thick edges. The picture keeps its own colors.
 
 ## Limits
 
@@ -101,9 +106,10 @@ The next three are proved of the words and bests in the page's memory. **That th
 - **The logbook's newest word:** that it's in sight after each kind of change, in three sizes of window, while the page and the focus stay put.
 - **Spelling:** that letters go at the end of the word however it was clicked or tabbed to, and that Enter then plays it.
 - **The drawn barge** never gets ahead of the real one, and always catches up. That's checked after each event in the page tests.
+- **High contrast:** test/contrast.py reads the stars, the keys and the cards from the pixels, in Chromium's light and dark forced colors. It also checks that each state that a view marks can be seen, unless words say the same.
 - **What's on the screen:** the picture, the figures, the messages, the keys and fitting a phone. Page tests read these back and compare them with answers worked out by hand.
 
-The route finder, the forecast and the wastes are also compared with a plain search on generated canals. The colors, the look and the animations were only checked by eye, from still pictures.
+The route finder, the forecast and the wastes are also compared with a plain search on generated canals. The ordinary colors, the look and the animations were only checked by eye, from still pictures.
 
 ## The code
 

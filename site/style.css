@@ -27,3 +27,7 @@ html, body { background: var(--paper) }
 @media (prefers-reduced-motion: reduce) {
   *, ::before, ::after { animation: none !important; transition: none !important }
 }
+
+@media (forced-colors: active) {
+  button.primary:enabled { forced-color-adjust: none; background: ButtonText; color: ButtonFace; outline-color: Highlight }
+}

@@ -86,3 +86,10 @@
 @container (max-width: 40rem) {
   .remark { display: grid; align-content: center; min-height: 2.6em; font-size: 0.9rem; line-height: 1.3 }
 }
+
+/* In high contrast, what's green is filled in, and what's red is boxed. */
+@media (forced-colors: active) {
+  .gap.open { forced-color-adjust: none; border-color: CanvasText; background: CanvasText; color: Canvas }
+  .cost.over b, .remark.bad { outline: 2px solid }
+  .tiles:focus-within .next { outline: 3px solid Highlight }
+}

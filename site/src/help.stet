@@ -44,7 +44,7 @@ pub view Help(on.close) {
     </p>
     <p>
       "On the letter keys, green ones move the barge on, a number is what the letter costs, "
-      "and faded ones don't lead to a word."
+      "and faded ones don't lead to a word. In high contrast, the green keys are filled in instead."
     </p>
     <button class="primary" on.click={on.close()}>"Cast off"</button>
   </dialog.Dialog>

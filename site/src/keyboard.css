@@ -32,3 +32,8 @@
   .keyboard { grid-template-columns: repeat(9, 1fr); padding: 0 0.4rem }
   .erase { grid-column: auto }
 }
+
+@media (forced-colors: active) {
+  .opens, .opens:hover { forced-color-adjust: none; border-color: ButtonText; background: ButtonText }
+  .opens b, .opens small { color: ButtonFace }
+}

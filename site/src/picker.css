@@ -48,3 +48,13 @@ h3 { margin: 0; font-size: 1rem }
 
 .today .choice { width: 100%; grid-template-columns: min(11rem, 35%) 1fr; column-gap: 1rem; align-items: center }
 .today .choice > svg { grid-row: span 3; margin: 0; fill: #eaa416 }
+
+/* Stet's look would put the color of selected text on the open canal's own background. */
+@media (forced-colors: active) {
+  .choice[aria-current="true"] {
+    forced-color-adjust: auto;
+    padding: calc(0.6rem - 4px);
+    border: 5px solid Highlight;
+    color: ButtonText;
+  }
+}

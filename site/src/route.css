@@ -69,3 +69,7 @@ li { display: flex; align-items: center; gap: 0.5rem; margin: 0 }
 
   .drop { justify-self: start; min-height: 0; height: 1.3rem; margin: -1px 2px -1px 0.25rem; padding: 0 0.25rem }
 }
+
+@media (forced-colors: active) {
+  .letters .up { forced-color-adjust: none; background: CanvasText; color: Canvas }
+}
