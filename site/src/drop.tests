@@ -1,18 +1,11 @@
 // Dropping a word from the logbook. The first canal's par is 11, and its reservoir holds 51.
-import test_tabs { BrowserTab, css, open_tab, wait }
+import test_tabs { css, open_tab, wait }
 import ./helpers {
-  barge_is_at, draft, drop_button, expect_rows_fit, figures, levels, logged, open_with, play,
+  barge_is_at, bests, draft, drop_button, expect_rows_fit, figures, levels, logged, open_with, play,
   remark, stars, wasted,
 }
 
 with test_tabs
-
-fn bests(tab: BrowserTab) -> List<Text> {
-  tab.click("Canals")
-  shown = tab.texts(css(".best"))
-  tab.click("Close")
-  shown
-}
 
 type Means = click | tap | enter | space
 

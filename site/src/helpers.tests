@@ -1,4 +1,4 @@
-import test_tabs { BrowserTab, css, open_blank_tab, wait }
+import test_tabs { BrowserTab, css, open_blank_tab, role, wait }
 import ./canal { Canal }
 import ./word { Word }
 
@@ -74,6 +74,17 @@ pub fn stars(tab: BrowserTab, within: Str) -> Text {
 pub fn choose(tab: BrowserTab, title: Str) {
   tab.click("Canals")
   tab.click(title)
+}
+
+pub fn bests(tab: BrowserTab) -> List<Text> {
+  tab.click("Canals")
+  shown = tab.texts(css(".best"))
+  tab.click("Close")
+  shown
+}
+
+pub fn is_warned(tab: BrowserTab) -> Bool {
+  tab.count(role(:alert), showing: "Your changes couldn't be saved on this device.") == 1
 }
 
 // The height of each drawn surface, from the river to the summit.
