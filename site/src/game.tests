@@ -2,8 +2,8 @@
 import random
 import test_tabs { BrowserTab, css, open_tab }
 import ./helpers {
-  back_button, choose, drop_button, figures, levels, logged, open_with, play, struck_out, style,
-  wasted,
+  back_button, bests, choose, drop_button, figures, is_warned, levels, logged, open_with, play,
+  struck_out, style, wasted,
 }
 
 with test_tabs
@@ -250,4 +250,86 @@ test "whichever row is dropped, both tabs agree with the model" {
     kept.save(model.without(number))
     compare_bests(tabs[0], kept)
   }
+}
+
+// A tab, with the words and bests that it has failed to save.
+data Visitor { site: Site = :first, owed: Kept? = none }
+
+// The words that are saved later stand, and so does the lower best.
+fn Kept.under(self, later: Kept?) -> Kept {
+  var both = copy self
+  top = later else return both
+  both.current = top.current
+  for site, words in top.words { both.words[site] = words }
+  for site, best in top.bests { both.bests[site] = min(best, both.bests.get(site) else best) }
+  both
+}
+
+fn Kept.labels(self) -> List<Text> {
+  Site.all.filter_map(site => "best {(try @bests.get(site)).0}")
+}
+
+// Returns whether that should bring the notice, if the last one was dismissed.
+fn Visitor.save(edit self, model: Model, edit kept: Kept, is_full: Bool) -> Bool {
+  shown = kept.under(@owed)
+  var wanted = copy shown
+  wanted.save(model)
+  is_news = is_full and (@owed is none or wanted.bests != shown.bests)
+  @site = model.site
+  if is_full {
+    wanted.words.retain((site, words) => words != kept.resume(site).words)
+    @owed = wanted
+  } else {
+    kept = wanted
+    @owed = none
+  }
+
+  is_news
+}
+
+// The third tab only looks on, so it shows what's saved.
+test "while storage fills and empties, what a tab shows is saved, or else it has said so" {
+  set_time_limit(300s)
+  var rng = random.new(each(1, 2, 3)), kept = Kept {}, is_full = false, late_saves = 0
+  tabs = [open_tab("/"), open_tab("/"), open_tab("/")]
+  var visitors = [Visitor {}, Visitor {}, Visitor {}]
+  for _ in 0..60 {
+    who = rng.below(2)
+    tab = tabs[who]
+    edit visitor = visitors[who]
+    var model = kept.under(visitor.owed).resume(visitor.site)
+    if rng.below(5) == 0 {
+      is_full = not is_full
+      for other in tabs { other.set_storage_full(is_full) }
+    }
+
+    word = pick_word(edit rng, model)
+    if rng.below(5) == 0 {
+      site = Site.all[rng.below(2)]
+      choose(tab, site.title)
+      model = kept.under(visitor.owed).resume(site)
+    } else if model.position().barge < 6 and model.allows(word) {
+      play(tab, word)
+      model.words.push(word)
+    } else if not model.words.is_empty() {
+      tab.click("Undo")
+      _ = model.words.pop()
+    } else {
+      continue
+    }
+
+    if visitor.owed is not none and not is_full { late_saves += 1 }
+    is_news = visitor.save(model, edit kept, is_full)
+    expect is_warned(tab) == is_news
+    if is_news { tab.click("Dismiss") }
+
+    for i, seen in visitors {
+      expect logged(tabs[i]) == kept.under(seen.owed).resume(seen.site).words
+    }
+
+    if model.position().barge == 6 { expect bests(tab) == kept.under(visitors[who].owed).labels() }
+    if not is_full { expect bests(tabs[2]) == kept.labels() }
+  }
+
+  expect late_saves >= 3 and kept.bests.size == 2  // Or else this walk is too dull to show much.
 }
