@@ -53,6 +53,12 @@ Decided here:
 - It costs no stars, and a finish that's been made cheaper counts like any other. The shorter voyage is saved, and Undo doesn't bring a dropped word back.
 - As after Undo, a half-typed word is cleared, a sailing barge goes straight to its stop, and the focus returns to the word unless the barge has arrived. A double click drops once.
 
+### Saving
+
+- Each move is saved at once. If that fails, a notice says so, until it's dismissed or a save works. While saves go on failing, it comes again for each new best, but not for other moves.
+- A tab holds on to what it couldn't save, and shows its own voyage on those canals, whatever other tabs play there. Its next move or choice of canal saves all of that, if there's room, and keeps what other tabs saved on other canals.
+- If two tabs changed one canal, the words that are saved later stand, and so does the lower best. Opening a canal doesn't count as changing it.
+
 ### On the screen
 
 - In high contrast, whatever color alone would tell is told by shape. Earned stars, green keys, the differences at gates that would open, raised letters and the main button are filled in. Bad news is boxed, and the next tile and the open canal's card have thick edges. The picture keeps its own colors.
@@ -88,9 +94,10 @@ For the game on the page, with the built-in list:
 - **Hints.** There's one unless the barge has arrived or is stranded. Its word would be accepted, moves the barge and begins a cheapest way to finish. Hint keeps the typed letters as far as they agree with that word, and gives the next one.
 - **Daily canals.** Each has 24 to spare, starts with the barge on the river at a shut gate, and has its summit above its river. None can be finished on less than 8 steps of water. From 1 February 2027 on, each date's canal differs from that of each of the 365 dates before it.
 
-The next three are proved of the words and bests in the page's memory. **That they reach the browser's storage and come back is only tested, and can fail.** So a best can still be lost by a damaged save, a save that fails, or two tabs that save at once.
+The next four are proved of the words and bests in the page's memory. **That they reach the browser's storage and come back is only tested, and can fail.** So a best can still be lost by a damaged save, a save that fails, or two tabs that save at once.
 
 - **Bests.** Recording a voyage changes its canal's best exactly when it has arrived, and there's no best yet or it used less water. The new best is that voyage's water and stars, and is never under par. Recording never removes a best or makes one dearer, and leaves other canals' words and bests alone.
+- **Catching up.** What a tab holds back after a failed save is just the words that differ from those saved, and includes every better best. Putting that over a newer save takes its words on those canals and no others. It loses no best of either, makes none dearer, and makes none up.
 - **Resuming.** Whatever words were saved, they're played in order by the same rules, up to the first that can't be. A recorded voyage comes back whole, so long as its canal and the word list haven't changed.
 - **Earlier days** are exactly those before today that have a saved word or a best, each once, newest first.
 
@@ -99,7 +106,8 @@ The next three are proved of the words and bests in the page's memory. **That th
 - **Which canal an id has,** and that every canal is found by its id. The tour's canals, spares and pars are written out in atlas.tests, which also pins the canal of every date from 2007 to 2045, and a week's pars. It also checks that from February 2027 the first word changes every day, and that each week is varied.
 - **The word list:** that it has just the words of words.txt.
 - **The device's date,** in time zones on both sides of UTC, and across midnight.
-- **The handlers:** that each control makes the right move, opens the right canal and saves. Two tabs are compared with a plain model as they take turns to play, undo, go back, restart, use the switch, choose and reload. Storage that's full or damaged has tests too. The browser has no lock, so two tabs that save within a few milliseconds could lose one change. If a tab's save fails and another tab then saves, the first can't save until it's reloaded. It says that it couldn't save. Once that notice is dismissed, it doesn't say so again, which is an open bug in [REVIEWS.md](REVIEWS.md).
+- **The handlers:** that each control makes the right move, opens the right canal and saves. Two tabs are compared with a plain model as they take turns to play, undo, go back, restart, use the switch, choose and reload.
+- **Saves that fail:** three tabs are compared with the model while storage fills and empties, to see what each shows, what's saved and when the notice comes. Damaged saves have tests too. The browser has no lock, so two tabs that save within a few milliseconds could lose one change.
 - **The reckoning on the page:** when it shows, which limits it strikes out, the verdict and the copied result, and that each button goes back at its own row. The switch is tested to leave the save's text as it was, and to let typing go on.
 - **Drop on the page:** which rows have it, that each button drops its own row and saves, and that a double click drops once. Two tabs are compared with the plain model after a drop. Rows are measured from 320 wide up, to see that they fit and are no taller, and that Drop is well away from Go back.
 - **A year of earlier days:** that it moves no other canal, that only the days near the screen are drawn, and that scrolling reaches them all, on a phone too.
@@ -123,13 +131,14 @@ All of it is in site/src.
 | session, progress | A puzzle with its chart and voyage, and what's saved of it |
 | sketch, rating, advice | The preview's sums, the marks on the keys, stars and messages |
 | lexicon, atlas, rota | The word list, the canals, and which one each date has |
-| game | The page's state |
+| game, saving | The page's state, and how it reaches the browser's storage |
 | scene, scenery, reservoir, preview, effects, geometry | The SVG picture |
 | app, entry, keyboard, logbook, route, stars, arrival, picker, help | The HTML round it |
 
 It uses Stet's look, icons, dialog and toasts. It leaves out these parts:
 
 - extra/undo, since a voyage is already the list of its moves, and that list has to outlast a reload.
+- widgets/toasts for the notice of a failed save, since a plain toast can't be taken away when a later save works.
 - extra/data_table, since the logbook is a short list in a fixed order, with nothing to sort or filter.
 - widgets/combobox, since a list of matching words would do the player's thinking for them.
 - widgets/tooltips, since "Drop" and "Go back" are labeled in words, and a `title` only adds detail.

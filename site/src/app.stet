@@ -9,6 +9,7 @@ import ./keyboard { Keyboard, take_stray_key }
 import ./logbook { Briefing, Logbook }
 import ./picker { Picker }
 import ./preview { Preview }
+import ./saving { SaveWarning }
 import ./scene { Scene }
 
 view Page() {
@@ -35,6 +36,7 @@ view Page() {
     <Logbook/>
     if @is_picking { <Picker on.close={@is_picking = false}/> }
     if @is_helping { <Help on.close={@is_helping = false}/> }
+    if game.saved.is_warning { <SaveWarning on.dismiss={game.saved.dismiss_warning()}/> }
     <toasts.ToastList/>
   </main>
 }

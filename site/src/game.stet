@@ -4,7 +4,7 @@ import time
 import ./atlas { Puzzle }
 import ./canal { Place }
 import ./pilot
-import ./progress { Progress }
+import ./saving
 import ./sketch { Draft, Sketch }
 import ./word { Word, chamber_count, levels_in, spell }
 
@@ -12,14 +12,14 @@ import ./word { Word, chamber_count, levels_in, spell }
 const fill_time = 800ms
 const sail_time = 450ms
 
-live saved = storage.slot("alphabet-canal-locks", Progress(), on.outside_change: follow_other_tab())
-pub live bests = @saved.value.bests
+pub live saved = saving.archive(on.outside_change: follow_other_tab())
+pub live bests = @saved.progress.bests
 
 pub fn days_played_before(today: time.Date) -> List<time.Date> {
-  @saved.value.days_played_before(today)
+  @saved.progress.days_played_before(today)
 }
 
-pub var session = @saved.value.resume(atlas.find(@saved.value.current) else atlas.tour[0])
+pub var session = @saved.progress.resume(atlas.find(@saved.progress.current) else atlas.tour[0])
 
 pub live puzzle = @session.puzzle
 pub live attempt = @session.voyage
@@ -30,11 +30,14 @@ pub live forecast = @session.forecast()
 pub live wastes = @session.wastes()
 
 // The switch has a slot of its own, so that using it never writes to the voyages and bests.
-live reckoning_switch = storage.slot("alphabet-canal-locks-reckoning", false)
+live reckoning_switch = storage.slot("alphabet-canal-locks-reckoning", false, shows_notice: false)
 pub live wants_reckoning = @reckoning_switch.value
 pub live shows_reckoning = @wants_reckoning or @attempt.has_arrived() or @is_stranded
 
-pub fn switch_reckoning(is_on: Bool) { @reckoning_switch.set(is_on) }
+pub fn switch_reckoning(is_on: Bool) {
+  @reckoning_switch.set(is_on)
+  if @reckoning_switch.has_failed { @saved.warn() }
+}
 
 // How often the voyage has changed. Its length wouldn't do, since another may have as many words.
 pub var change_count = 0
@@ -113,22 +116,17 @@ pub fn start_over() {
 }
 
 pub fn open(chosen: Puzzle) {
-  @session = @saved.value.resume(chosen)
+  @session = @saved.progress.resume(chosen)
   save()
   settle()
 }
 
-fn save() {
-  played = @session
-  @saved.change(it => it.record(played))
-}
+fn save() { @saved.keep(@session) }
 
 // A save replaces all of a canal's words, so this tab has to take up what another has played there.
-// If the save has gone or can't be read, the voyage on the screen is all there is, and it stays.
 fn follow_other_tab() {
-  kept = @saved.found else return
-  if kept.has_words_of(@session) { return }
-  @session = kept.resume(@puzzle)
+  if @saved.progress.has_words_of(@session) { return }
+  @session = @saved.progress.resume(@puzzle)
   settle()
 }
 

@@ -11,7 +11,7 @@ import ./word { Word, reads_back }
 
 pub data Best { spent: Int, stars: Stars }
 
-// Both maps go by a puzzle's id, and only `record` changes them.
+// Both maps go by a puzzle's id, and only `record` adds anything new to them.
 pub type Progress {
   pub readonly current: Text = "",
   words: Map<Text, List<Text>> = Map(),
@@ -19,7 +19,7 @@ pub type Progress {
 }
 
 Best is Json
-pub Progress is Json
+pub Progress is Json { is_saved = true }
 
 pub fn Progress.new() -> Progress { Progress {} }
 
@@ -59,9 +59,58 @@ pub fn Progress.record(edit self, session: Session) {
   @bests[@current] = finished
 }
 
+// Puts two records together. Where both have a canal, the later words stand, and the lower best.
+pub fn Progress.overlaid(self, later: Progress) -> Progress {
+  claim result.current == later.current
+  claim every id: Text {
+    result.words.get(id) == if later.words.has(id) { later.words.get(id) } else { @words.get(id) }
+  }
+
+  // No best is lost, made dearer or made up.
+  claim every id, best in @bests { result.has_matched(id, best) }
+  claim every id, best in later.bests { result.has_matched(id, best) }
+  claim every id, best in result.bests { @bests.get(id) == best or later.bests.get(id) == best }
+
+  var both = Progress { ..self, current: later.current }
+  for id, texts in later.words { both.words[id] = texts }
+  for id, best in later.bests {
+    if not @has_matched(id, best) { both.bests[id] = best }
+  }
+
+  both
+}
+
+// The words and bests that an earlier record lacks. Other canals are left out, so that putting this
+// over a newer record doesn't undo what has been played on them since.
+pub fn Progress.changes_from(self, earlier: Progress) -> Progress {
+  claim result.current == @current
+  claim every id: Text {
+    result.words.get(id)
+      == if @words_on(id) == earlier.words_on(id) { none } else { @words.get(id) }
+  }
+
+  claim every id, best in @bests {
+    earlier.has_matched(id, best) or result.bests.get(id) == best
+  }
+
+  claim every id, best in result.bests { @bests.get(id) == best }
+
+  var changes = copy self
+  changes.words.retain((id, texts) => texts != earlier.words_on(id))
+  changes.bests.retain((id, best) => not earlier.has_matched(id, best))
+  changes
+}
+
+fn Progress.words_on(self, id: Str) -> List<Text> { @words.get(id) else [] }
+
+// Whether a canal has been finished on as little water as this, or less.
+fn Progress.has_matched(self, id: Str, best: Best) -> Bool {
+  @bests.get(id) is some(own) and own.spent <= best.spent
+}
+
 // Whether the words that are saved for a session's canal are just those that it has played.
 pub fn Progress.has_words_of(self, session: Session) -> Bool {
-  (@words.get(session.puzzle.id) else []) == session.voyage.moves.map(move => move.word.text())
+  @words_on(session.puzzle.id) == session.voyage.moves.map(move => move.word.text())
 }
 
 // The days before today whose canals have a saved word or a best, newest first.
@@ -90,9 +139,7 @@ pub fn Progress.days_played_before(self, today: time.Date) -> List<time.Date> {
 }
 
 // Opening a canal saves an empty list of words, which doesn't count.
-fn Progress.is_played(self, id: Str) -> Bool {
-  @bests.has(id) or not (@words.get(id) else []).is_empty()
-}
+fn Progress.is_played(self, id: Str) -> Bool { @bests.has(id) or not @words_on(id).is_empty() }
 
 // Plays the saved words again, up to the first one that's refused. What comes back is a Session, so
 // no saved words can get round the rules.

@@ -1,6 +1,6 @@
 // Saves that fail. The first canal's par is 11, and its reservoir holds 51.
 import test_tabs { css, open_tab }
-import ./helpers { bests, choose, figures, is_warned, logged, play, stars }
+import ./helpers { bests, choose, figures, is_warned, logged, open_with, play, stars }
 
 with test_tabs
 
@@ -59,4 +59,36 @@ test "if two tabs changed one canal, the words that are saved later stand, with 
   expect logged(second) == ["CAMEL", "DECAF", "CABAL"]
   first.reload()
   expect logged(first) == ["CAMEL", "DECAF", "CABAL"] and bests(first) == ["best 11"]
+}
+
+test "opening a canal with no room changes none of its words, and doesn't hide another tab's" {
+  set_time_limit(120s)
+  first = open_tab("/")
+  second = open_tab("/")
+  first.set_storage_full(true)
+  choose(first, "Otter Holt")
+  first.set_storage_full(false)
+  choose(second, "Otter Holt")
+  play(second, "power")
+  expect logged(first) == ["POWER"]
+  choose(first, "First Lift")
+  expect logged(second) == ["POWER"] and not is_warned(first)
+}
+
+test "there's one notice for the switch and the words, and it can be dismissed over a dialog" {
+  tab = open_tab("/")
+  tab.set_storage_full(true)
+  tab.click("Reckoning")
+  expect is_warned(tab)
+  play(tab, "decaf")
+  expect is_warned(tab)
+  tab.click("Canals")
+  tab.click("Dismiss")
+  expect not is_warned(tab) and tab.is_visible("Choose a canal")
+}
+
+test "a save that can't be read is set aside before it's replaced" {
+  tab = open_with("not json")
+  play(tab, "decaf")
+  expect tab.stored(:local, "alphabet-canal-locks.unread") == "not json"
 }
