@@ -158,3 +158,7 @@ class Tab:
 
 def all_of(selector):
     return f"[...document.querySelectorAll({json.dumps(selector)})]"
+
+
+def expect(seen, expected):
+    assert seen == expected, f"saw {seen}, but expected {expected}"

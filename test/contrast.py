@@ -8,6 +8,7 @@ import re
 import string
 
 import chromium
+from chromium import expect
 
 
 @functools.cache
@@ -51,10 +52,6 @@ def stars(tab, within):
 
     seen = "".join(map(read, look_at(tab, f"{within} .star-row svg")))
     return [seen[at:at + 3] for at in range(0, len(seen), 3)]
-
-
-def expect(seen, expected):
-    assert seen == expected, f"saw {seen}, but expected {expected}"
 
 
 def stars_keys_and_cards_can_be_read(tab):
