@@ -1,12 +1,10 @@
 """Drives the built site in Chromium, for what page tests can't do: kill it, or force colors."""
 import contextlib
-import fcntl
 import functools
 import http.server
 import json
 import os
 import select
-import shutil
 import signal
 import subprocess
 import tempfile
@@ -43,23 +41,13 @@ class Browser:
 
     def start(self):
         # Chromium reads commands from descriptor 3, and answers on 4.
-        its_input, self.commands = os.pipe()
-        self.answers, its_output = os.pipe()
-
-        def place_pipes():
-            spares = [fcntl.fcntl(end, fcntl.F_DUPFD, 5) for end in (its_input, its_output)]
-            os.dup2(spares[0], 3)
-            os.dup2(spares[1], 4)
-
-        program = os.environ.get("CHROME_PATH") or shutil.which("chromium")
         self.process = subprocess.Popen(
-            [program, "--headless", "--no-sandbox", "--no-first-run", "--remote-debugging-pipe",
-             f"--user-data-dir={self.profile}", "about:blank"],
-            preexec_fn=place_pipes, pass_fds=(3, 4), start_new_session=True,
-            stdout=subprocess.DEVNULL, stderr=subprocess.DEVNULL,
+            ["sh", "-c", 'exec "$@" 3<&0 4>&1 </dev/null >/dev/null 2>&1', "sh",
+             os.environ.get("CHROME_PATH", "chromium"), "--headless", "--no-sandbox",
+             "--no-first-run", "--remote-debugging-pipe", f"--user-data-dir={self.profile}"],
+            stdin=subprocess.PIPE, stdout=subprocess.PIPE, start_new_session=True,
         )
-        os.close(its_input)
-        os.close(its_output)
+        self.commands, self.answers = self.process.stdin, self.process.stdout
         self.unread, self.last_id = b"", 0
 
     def kill(self):
@@ -67,19 +55,26 @@ class Browser:
         with contextlib.suppress(ProcessLookupError):
             os.killpg(self.process.pid, signal.SIGKILL)
         self.process.wait()
-        os.close(self.commands)
-        os.close(self.answers)
+        self.commands.close()
+        self.answers.close()
+
+    def quit(self):
+        """Lets it write everything first."""
+        self.call("Browser.close")
+        self.process.wait(PATIENCE)
+        self.kill()
 
     def call(self, method, session=None, **params):
         self.last_id += 1
         command = {"id": self.last_id, "method": method, "params": params}
         if session:
             command["sessionId"] = session
-        os.write(self.commands, json.dumps(command).encode() + b"\0")
+        self.commands.write(json.dumps(command).encode() + b"\0")
+        self.commands.flush()
         while True:
             while b"\0" not in self.unread:
                 assert select.select([self.answers], [], [], PATIENCE)[0], f"{method} hung"
-                more = os.read(self.answers, 1 << 20)
+                more = os.read(self.answers.fileno(), 1 << 20)
                 assert more, "Chromium has gone"
                 self.unread += more
             text, self.unread = self.unread.split(b"\0", 1)

@@ -1,5 +1,7 @@
 #!/usr/bin/env -S python3 -B
 """Kills the browser two seconds after a move, and sees what it comes back with."""
+import concurrent.futures
+import json
 import time
 
 import chromium
@@ -32,7 +34,7 @@ def bests(tab):
 
 
 # Chromium writes the first change to disk within seconds, and then puts off the later ones.
-with chromium.browser() as browser:
+def a_finish_is_kept(browser):
     tab = browser.open_tab()
     for pause, word in [(0, "CAMEL"), (12, "DECAF"), (8, "CABAL")]:
         time.sleep(pause)
@@ -48,3 +50,45 @@ with chromium.browser() as browser:
     tab = kill_and_reopen(browser)
     expect_voyage(tab, "First Lift", ["DECAF", "CABAL"])
     expect(bests(tab), ["3 of 36 stars", "best 11"])
+
+
+OLD_SAVE = {
+    "current": "otter_holt",
+    "words": {"otter_holt": ["POWER"], "first_lift": ["CAMEL", "FACED", "FADED"]},
+    "bests": {"first_lift": {"spent": 15, "stars": 3}},
+}
+
+# Each kind of move, as the buttons to press, and the canal and the words that it leaves.
+MOVES = [
+    (["Undo"], "Otter Holt", []),
+    (["Canals", "First Lift"], "First Lift", ["CAMEL", "FACED", "FADED"]),
+    (["Drop"], "First Lift", ["FACED", "FADED"]),
+    (["Go back"], "First Lift", []),
+    (["Canals", "Otter Holt", *"BEGIN", "Set levels"], "Otter Holt", ["BEGIN"]),
+    (["Restart"], "Otter Holt", []),
+]
+
+
+def every_kind_of_move_is_kept(browser):
+    tab = browser.open_tab()
+    tab.evaluate(f"localStorage['alphabet-canal-locks'] = '{json.dumps(OLD_SAVE)}'")
+    browser.quit()
+    browser.start()
+    tab = browser.open_tab()
+    for buttons, title, words in MOVES:
+        for button in buttons:
+            tab.click(button)
+
+        tab = kill_and_reopen(browser)
+        expect_voyage(tab, title, words)
+        expect(bests(tab), ["3 of 36 stars", "best 15"])
+
+
+def run(check):
+    with chromium.browser() as browser:
+        check(browser)
+
+
+# They spend their time waiting, so they run side by side.
+with concurrent.futures.ThreadPoolExecutor() as pool:
+    list(pool.map(run, [every_kind_of_move_is_kept, a_finish_is_kept]))
