@@ -58,6 +58,8 @@ Decided here:
 - Each move is saved at once. If that fails, a notice says so, until it's dismissed or a save works. While saves go on failing, it comes again for each new best, but not for other moves.
 - A tab holds on to what it couldn't save, and shows its own voyage on those canals, whatever other tabs play there. Its next move or choice of canal saves all of that, if there's room, and keeps what other tabs saved on other canals.
 - If two tabs changed one canal, the words that are saved later stand, and so does the lower best. Opening a canal doesn't count as changing it.
+- A saved move outlasts a browser that's killed two seconds later, and so does taking one back. It may come back a moment after the page opens, which then goes to the canal that was open, unless a move has been made meanwhile.
+- What earlier versions saved is left where it is, and lies under the new save: its words count on any canal that the new one lacks, and its bests wherever they're lower.
 
 ### On the screen
 
@@ -65,7 +67,12 @@ Decided here:
 
 ## Limits
 
-- **A damaged save isn't reported.** Only editing it by hand causes that. If any part can't be read, such as a best with four stars, the game starts afresh without a word, and all the bests are gone. The old text is kept under `alphabet-canal-locks.unread`. A best that can be read is believed, even one that nobody could beat.
+- **Some things can still be lost.**
+  - If the browser is killed: the last two seconds of moves, and the last minute's use of the Reckoning switch. A move that's made in the moment before the others come back gives way to them. The copy that outlasts a kill is in IndexedDB, and if the browser refuses only that, there's no notice, and a kill can take a minute of moves.
+  - If a save has failed: whatever that tab hasn't saved by the time that it's reloaded or closed. Making room isn't enough, since it takes another move.
+  - Everything, if the site's data is cleared, or a private window is closed.
+  - Words that are played in a tab that still runs an earlier version, on a canal that this version has saved. Its bests are kept.
+- **A damaged save isn't reported.** Only editing it by hand causes that. If any part can't be read, such as a best with four stars, the game starts afresh without a word, or from what an earlier version saved, and all the other bests are gone. The old text is set aside, under a key that ends in `alphabet-canal-locks.unread`. A best that can be read is believed, even one that nobody could beat.
 - **The word list lacks some real words,** such as ABACI, ADZES and TITRE. It's site/src/words.txt, and has about 4,600, with plurals and both British and American spellings. It was written for this game, and not taken from a dictionary. Changing it can change a canal's par, and cut short a saved voyage.
 
 ## What's proved
@@ -94,7 +101,7 @@ For the game on the page, with the built-in list:
 - **Hints.** There's one unless the barge has arrived or is stranded. Its word would be accepted, moves the barge and begins a cheapest way to finish. Hint keeps the typed letters as far as they agree with that word, and gives the next one.
 - **Daily canals.** Each has 24 to spare, starts with the barge on the river at a shut gate, and has its summit above its river. None can be finished on less than 8 steps of water. From 1 February 2027 on, each date's canal differs from that of each of the 365 dates before it.
 
-The next four are proved of the words and bests in the page's memory. **That they reach the browser's storage and come back is only tested, and can fail.** So a best can still be lost by a damaged save, a save that fails, or two tabs that save at once.
+The next four are proved of the words and bests in the page's memory. **That they reach the browser's storage and come back is only tested, and can fail.** [Limits](#limits) has the ways in which a best can still be lost.
 
 - **Bests.** Recording a voyage changes its canal's best exactly when it has arrived, and there's no best yet or it used less water. The new best is that voyage's water and stars, and is never under par. Recording never removes a best or makes one dearer, and leaves other canals' words and bests alone.
 - **Catching up.** What a tab holds back after a failed save is just the words that differ from those saved, and includes every better best. Putting that over a newer save takes its words on those canals and no others. It loses no best of either, makes none dearer, and makes none up.
@@ -108,6 +115,7 @@ The next four are proved of the words and bests in the page's memory. **That the
 - **The device's date,** in time zones on both sides of UTC, and across midnight.
 - **The handlers:** that each control makes the right move, opens the right canal and saves. Two tabs are compared with a plain model as they take turns to play, undo, go back, restart, use the switch, choose and reload.
 - **Saves that fail:** three tabs are compared with the model while storage fills and empties, to see what each shows, what's saved and when the notice comes. Damaged saves have tests too. The browser has no lock, so two tabs that save within a few milliseconds could lose one change.
+- **A killed browser:** test/killed.py kills Chromium two seconds after each kind of move, and reads back the canal, the words and the best. Saves from earlier versions are tested there too, and in saving.tests.
 - **The reckoning on the page:** when it shows, which limits it strikes out, the verdict and the copied result, and that each button goes back at its own row. The switch is tested to leave the save's text as it was, and to let typing go on.
 - **Drop on the page:** which rows have it, that each button drops its own row and saves, and that a double click drops once. Two tabs are compared with the plain model after a drop. Rows are measured from 320 wide up, to see that they fit and are no taller, and that Drop is well away from Go back.
 - **A year of earlier days:** that it moves no other canal, that only the days near the screen are drawn, and that scrolling reaches them all, on a phone too.

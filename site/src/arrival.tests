@@ -1,7 +1,8 @@
 // The first canal begins at CANAL. Its par is 11, and it has 40 to spare.
 import test_tabs { css, open_tab, wait }
 import ./helpers {
-  barge_is_at, choose, draft, figures, levels, logged, open_with, play, remark, stars, wasted,
+  barge_is_at, choose, draft, figures, levels, logged, open_with, play, remark, save_elsewhere,
+  stars, wasted,
 }
 
 with test_tabs
@@ -142,8 +143,8 @@ test "a word that was played twice is retried from the row where it wasted the m
 
 test "a verdict over par gives way to another tab's shorter voyage" {
   tab = open_with(`{"words":{"first_lift":["BANAL","CABAL","BANAL","FACED","CABAL"]}}`)
-  tab.store(:local, "alphabet-canal-locks", `{"words":{"first_lift":["DECAF","ABBOT"]}}`)
+  save_elsewhere(tab, `{"words":{"first_lift":["DECAF","ABBOT"]}}`)
   expect tab.is_visible("ABBOT wasted the most: 22.") and tab.is_visible("Retry from ABBOT")
-  tab.store(:local, "alphabet-canal-locks", `{"words":{"first_lift":[]}}`)
+  save_elsewhere(tab, `{"words":{"first_lift":[]}}`)
   expect tab.count(css(".verdict")) == 0 and figures(tab) == "0 51 11"
 }

@@ -56,6 +56,6 @@ test "a day's words stay with their date, and the next day begins afresh" {
   expect levels(tab) == "MSTOVEZ" and figures(tab) == "8 36 20"
   choose(tab, "Daily, 2027-03-01")
   expect levels(tab) == "DHEDGEX" and logged(tab).is_empty()
-  saved = tab.stored(:local, "alphabet-canal-locks") else ""
+  saved = tab.stored(:unsent, "alphabet-canal-locks") else ""
   expect saved.contains(`"2027-02-28":["STOVE"]`)
 }

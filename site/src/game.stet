@@ -12,14 +12,16 @@ import ./word { Word, chamber_count, levels_in, spell }
 const fill_time = 800ms
 const sail_time = 450ms
 
-pub live saved = saving.archive(on.outside_change: follow_other_tab())
+pub live saved = saving.archive(on.outside_change: follow_save())
 pub live bests = @saved.progress.bests
 
 pub fn days_played_before(today: time.Date) -> List<time.Date> {
   @saved.progress.days_played_before(today)
 }
 
-pub var session = @saved.progress.resume(atlas.find(@saved.progress.current) else atlas.tour[0])
+fn last_open() -> Puzzle { atlas.find(@saved.progress.current) else atlas.tour[0] }
+
+pub var session = @saved.progress.resume(last_open())
 
 pub live puzzle = @session.puzzle
 pub live attempt = @session.voyage
@@ -124,9 +126,11 @@ pub fn open(chosen: Puzzle) {
 fn save() { @saved.keep(@session) }
 
 // A save replaces all of a canal's words, so this tab has to take up what another has played there.
-fn follow_other_tab() {
-  if @saved.progress.has_words_of(@session) { return }
-  @session = @saved.progress.resume(@puzzle)
+// What a killed browser had lost comes a moment after the page opens, and may be on another canal.
+fn follow_save() {
+  shown = if @saved.predates_page and @change_count == 0 { last_open() } else { @puzzle }
+  if shown.id == @puzzle.id and @saved.progress.has_words_of(@session) { return }
+  @session = @saved.progress.resume(shown)
   settle()
 }
 

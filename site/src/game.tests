@@ -3,7 +3,7 @@ import random
 import test_tabs { BrowserTab, css, open_tab }
 import ./helpers {
   back_button, bests, choose, drop_button, figures, is_warned, levels, logged, open_with, play,
-  struck_out, style, wasted,
+  save_elsewhere, struck_out, style, wasted,
 }
 
 with test_tabs
@@ -241,7 +241,7 @@ test "whichever row is dropped, both tabs agree with the model" {
   tabs = [open_with(save), open_tab("/")]
   expect model.idle_rows().size >= 2
   for number in model.idle_rows() {
-    tabs[0].store(:local, "alphabet-canal-locks", save)
+    save_elsewhere(tabs[0], save)
     for tab in tabs { compare(tab, model, false) }
     tabs[number % 2].click(drop_button(number))
     for tab in tabs { compare(tab, model.without(number), false) }

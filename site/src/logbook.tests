@@ -2,7 +2,7 @@
 import test_tabs { BrowserTab, css, open_tab, wait }
 import ./helpers {
   back_button, barge_is_at, choose, draft, drop_button, expect_rows_fit, figures, levels, logged,
-  open_with, play, remark, struck_out, wasted,
+  open_with, play, remark, save_elsewhere, struck_out, wasted,
 }
 
 with test_tabs
@@ -187,9 +187,9 @@ test "however far back it was scrolled, each change shows the newest word, and t
       :undo => tab.click("Undo")
       :go_back => tab.click(back_button(31))
       :drop => tab.click(drop_button(29))
-      :word_there => tab.store(:local, "alphabet-canal-locks", long_save(`"FADED","FACED"`))
-      :undo_there => tab.store(:local, "alphabet-canal-locks", long_save(`"FADED"`))
-      :swapped_there => tab.store(:local, "alphabet-canal-locks", long_save(`"CEDED"`))
+      :word_there => save_elsewhere(tab, long_save(`"FADED","FACED"`))
+      :undo_there => save_elsewhere(tab, long_save(`"FADED"`))
+      :swapped_there => save_elsewhere(tab, long_save(`"CEDED"`))
       :canal => choose(tab, "Otter Holt")
       :canal_back => choose(tab, "First Lift")
       :reload => tab.reload()

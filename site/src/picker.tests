@@ -1,5 +1,5 @@
 import test_tabs { css, open_tab, role, wait }
-import ./helpers { choose, draft, figures, levels, logged, play, stars }
+import ./helpers { choose, draft, figures, levels, logged, play, save_elsewhere, stars }
 
 with test_tabs
 
@@ -84,28 +84,24 @@ test "a save that doesn't change this canal's words leaves its voyage and its dr
   tab = open_tab("/")
   play(tab, "decaf")
   tab.type("Next word", "cab")
-  others: List<Text?> = [
+  save_elsewhere(
+    tab,
     `{"current":"otter_holt","words":{"first_lift":["DECAF"],"otter_holt":["BEGIN"]}}`,
-    "not json",
-    none,
-  ]
-
+  )
+  expect logged(tab) == ["DECAF"] and draft(tab) == "CAB"
+  others: List<Text?> = ["not json", none]
   for saved in others {
-    tab.store(:local, "alphabet-canal-locks", saved)
+    tab.store(:unsent, "alphabet-canal-locks", saved)
     expect logged(tab) == ["DECAF"] and draft(tab) == "CAB"
   }
 }
 
 test "saved words that break the rules are dropped, and damaged saves start afresh" {
   tab = open_tab("/")
-  tab.store(
-    :local,
-    "alphabet-canal-locks",
-    `{"current":"gone","words":{"first_lift":["decaf","lllll","cabal"]}}`,
-  )
+  save_elsewhere(tab, `{"current":"gone","words":{"first_lift":["decaf","lllll","cabal"]}}`)
   tab.reload()
   expect logged(tab) == ["DECAF"]
-  tab.store(:local, "alphabet-canal-locks", "not json")
+  tab.store(:unsent, "alphabet-canal-locks", "not json")
   tab.reload()
   expect levels(tab) == "JCANALR"
 }

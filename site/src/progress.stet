@@ -19,7 +19,7 @@ pub type Progress {
 }
 
 Best is Json
-pub Progress is Json { is_saved = true }
+pub Progress is Json
 
 pub fn Progress.new() -> Progress { Progress {} }
 

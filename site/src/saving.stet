@@ -1,15 +1,24 @@
 // How the voyages and bests reach the browser's storage, and what's done when they can't.
-import json
+import json { Json }
 import storage
 import ./progress { Progress }
 import ./session { Session }
 
 const key = "alphabet-canal-locks"
 
+// This is kept in the area `:unsent`, which outlasts a browser that's killed.
+data Save { progress: Progress, at: Moment }
+Save is Json { is_saved = true }
+
 // This doesn't save through a `storage.slot`. Once a slot's save has failed, it no longer hears
 // other tabs, so it could only save again by overwriting their work.
 pub helper archive(on.outside_change) {
+  var opened_at = Clock.now()
   var found = read()
+
+  // Earlier versions saved here. It's only read, since a write as the page opens could replace what
+  // a killed browser has yet to get back.
+  live older = storage.slot(key, Progress(), on.outside_change: hear_older())
 
   // What this tab has changed and failed to save. It's none if the last save worked.
   var unsaved: Progress? = none
@@ -17,9 +26,14 @@ pub helper archive(on.outside_change) {
   pub live progress = if @unsaved is some(unsaved) { stored().overlaid(unsaved) } else { stored() }
   pub var is_warning = false
 
-  live other_tabs = storage.slot(key, Progress(), on.outside_change: hear())
+  // If a save like that turns up, it's what a killed browser had lost, and not another tab's move.
+  pub live predates_page = @found is some(save) and save.at < @opened_at
 
-  fn stored() -> Progress { @found else Progress() }
+  live other_tabs = storage.watch(key, on.outside_change: hear())
+
+  fn stored() -> Progress {
+    if @found is some(save) { @older.value.overlaid(save.progress) } else { @older.value }
+  }
 
   // If the save has gone or can't be read, there's nothing to follow.
   fn hear() {
@@ -27,13 +41,18 @@ pub helper archive(on.outside_change) {
     if @found is not none { on.outside_change() }
   }
 
+  fn hear_older() {
+    if @older.found is not none { on.outside_change() }
+  }
+
   // Saves the session, and all that earlier saves failed to, on top of what any tab has saved.
   pub fn keep(session: Session) {
     @found = read()
     var wanted = copy @progress
     wanted.record(session)
-    if write(wanted) {
-      @found = wanted
+    save = Save { progress: wanted, at: Clock.now() }
+    if write(save) {
+      @found = save
       @unsaved = none
       @is_warning = false
     } else {
@@ -47,15 +66,15 @@ pub helper archive(on.outside_change) {
   pub fn dismiss_warning() { @is_warning = false }
 }
 
-fn read() -> Progress? { json.try_decode<Progress>(try Storage.get(:local, key)) }
+fn read() -> Save? { json.try_decode<Save>(try Storage.get(:unsent, key)) }
 
-fn write(wanted: Progress) -> Bool {
+fn write(save: Save) -> Bool {
   // A save that can't be read is set aside, if there's room, so that someone could mend it.
-  if read() is none and Storage.get(:local, key) is some(damaged) {
-    _ = Storage.set(:local, "{key}.unread", damaged)
+  if read() is none and Storage.get(:unsent, key) is some(damaged) {
+    _ = Storage.set(:unsent, "{key}.unread", damaged)
   }
 
-  Storage.set(:local, key, json.encode(wanted))
+  Storage.set(:unsent, key, json.encode(save))
 }
 
 pub view SaveWarning(on.dismiss) {

@@ -1,6 +1,8 @@
-// Saves that fail. The first canal's par is 11, and its reservoir holds 51.
+// Saves that fail, come late or are old. The first canal's par is 11, and its reservoir holds 51.
 import test_tabs { css, open_tab }
-import ./helpers { bests, choose, figures, is_warned, logged, open_with, play, stars }
+import ./helpers {
+  bests, choose, figures, is_warned, logged, open_with, play, save_elsewhere, stars,
+}
 
 with test_tabs
 
@@ -88,7 +90,59 @@ test "there's one notice for the switch and the words, and it can be dismissed o
 }
 
 test "a save that can't be read is set aside before it's replaced" {
-  tab = open_with("not json")
+  tab = open_tab("/")
+  tab.store(:unsent, "alphabet-canal-locks", "not json")
   play(tab, "decaf")
-  expect tab.stored(:local, "alphabet-canal-locks.unread") == "not json"
+  expect tab.stored(:unsent, "alphabet-canal-locks.unread") == "not json"
+}
+
+const older_save = `{"current":"otter_holt","words":{"otter_holt":["POWER"],"first_lift":["DECAF","CABAL"]},"bests":{"first_lift":{"spent":11,"stars":3}}}`
+
+test "an older save keeps its canal, words, best and switch, and what's undone stays undone" {
+  set_time_limit(120s)
+  tab = open_with(older_save)
+  tab.store(:local, "alphabet-canal-locks-reckoning", "true")
+  tab.reload()
+  expect logged(tab) == ["POWER"] and figures(tab) == "4 38 10 14"
+  expect tab.stored(:unsent, "alphabet-canal-locks") is none
+  tab.click("Canals")
+  expect tab.texts(css(".tally, .best")) == ["3 of 36 stars", "best 11"]
+  tab.click("Close")
+  tab.click("Undo")
+  tab.reload()
+  expect tab.is_visible("Otter Holt") and logged(tab).is_empty() and bests(tab) == ["best 11"]
+  choose(tab, "First Lift")
+  expect logged(tab) == ["DECAF", "CABAL"]
+}
+
+test "an older save is kept while there's no room for a new one" {
+  set_time_limit(120s)
+  tab = open_with(older_save)
+  tab.set_storage_full(true)
+  play(tab, "begin")
+  expect is_warned(tab) and logged(tab) == ["POWER", "BEGIN"]
+  tab.reload()
+  expect logged(tab) == ["POWER"] and bests(tab) == ["best 11"]
+}
+
+test "a best is kept from an older page that's still open" {
+  tab = open_tab("/")
+  play(tab, "camel")
+  tab.store(:local, "alphabet-canal-locks", older_save)
+  expect logged(tab) == ["CAMEL"] and bests(tab) == ["best 11"]
+}
+
+// test/killed.py has the real thing.
+test "a save from before the page opened brings its canal back, but another tab's doesn't" {
+  (day, title) = each(("2027-02-28", "Otter Holt"), ("2027-03-02", "First Lift"))
+  tab = open_tab("/")
+  save_elsewhere(tab, older_save, day: day)
+  expect tab.texts(css(".briefing h2")) == [title]
+}
+
+test "nor does it take a player from the canal that they've begun on" {
+  tab = open_tab("/")
+  play(tab, "camel")
+  save_elsewhere(tab, older_save, day: "2027-02-28")
+  expect tab.texts(css(".briefing h2")) == ["First Lift"]
 }

@@ -90,6 +90,7 @@ test "the switch leaves the save as it was, even one that can't be read" {
     tab.click("Reckoning")
     expect tab.is_checked("Reckoning") == is_on
     expect tab.stored(:local, "alphabet-canal-locks") == save
+    expect tab.stored(:unsent, "alphabet-canal-locks") is none
   }
 }
 
