@@ -169,12 +169,21 @@ test "two tabs that play, undo, go back, restart, switch, choose and reload agre
   set_time_limit(300s)
   var rng = random.new(each(1, 2)), kept = Kept {}
   tabs = [open_tab("/"), open_tab("/")]
-  var sites = [Site.first, Site.first]
+  var sites = [Site.first, Site.first], brought_back = 0
+
+  // The words that each tab's Undo would bring back.
+  var wiped: List<List<Text>> = [[], []]
   for _ in 0..72 {
     who = rng.below(2)
     tab = tabs[who]
     var model = kept.resume(sites[who])
     match rng.below(12) {
+      0 | 1 | 5 | 11 if not wiped[who].is_empty() => {
+        tab.click("Undo")
+        model.words = replace(edit wiped[who], [])
+        kept.save(model)
+        brought_back += 1
+      }
       0 if not model.words.is_empty() => {
         tab.click("Undo")
         _ = model.words.pop()
@@ -182,17 +191,19 @@ test "two tabs that play, undo, go back, restart, switch, choose and reload agre
       }
       1 if not model.words.is_empty() => {
         tab.click("Restart")
-        model.words.clear()
+        wiped[who] = replace(edit model.words, [])
         kept.save(model)
       }
       2 | 3 => {
         site = Site.all[rng.below(2)]
         choose(tab, site.title)
+        wiped[who].clear()
         model = kept.resume(site)
         kept.save(model)
       }
       4 => {
         tab.reload()
+        wiped[who].clear()
         model = kept.resume(kept.current)
       }
       5 if not model.words.is_empty() => {
@@ -211,20 +222,26 @@ test "two tabs that play, undo, go back, restart, switch, choose and reload agre
         if model.allows(word) {
           model.words.push(word)
           kept.save(model)
+          for i, site in sites {
+            if site == model.site { wiped[i].clear() }
+          }
         }
       } else {
         compare_bests(tabs[1 - who], kept)
         tab.click("Try again")
-        model.words.clear()
+        wiped[who] = replace(edit model.words, [])
         kept.save(model)
       }
     }
 
     sites[who] = model.site
-    for i, site in sites { compare(tabs[i], kept.resume(site), kept.is_switched_on) }
+    for i, site in sites {
+      compare(tabs[i], kept.resume(site), kept.is_switched_on)
+      expect tabs[i].is_disabled("Undo") == (kept.resume(site).words + wiped[i]).is_empty()
+    }
   }
 
-  expect kept.bests.size == 2  // Or else this walk is too dull to show much.
+  expect kept.bests.size == 2 and brought_back >= 1  // Or else this walk is too dull to show much.
   for tab in tabs { compare_bests(tab, kept) }
 }
 

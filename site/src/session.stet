@@ -126,6 +126,21 @@ pub fn Session.best_word(self) -> Word? {
   @chart.best_word(@voyage.word(), @voyage.barge())
 }
 
+// No voyage is lost by starting over, whichever button did it and however it came to be pressed.
+pub proof fn undo_reverses_starting_over(session: Session) {
+  require not session.voyage.moves.is_empty()
+  claim if started_over_and_undone(session) returns back {
+    back.voyage == session.voyage and back.puzzle == session.puzzle
+  }
+}
+
+spec fn started_over_and_undone(session: Session) -> Session {
+  var later = session
+  later.start_over()
+  later.undo()
+  later
+}
+
 // The proofs about par assume that a chart and a voyage belong together. A session's always do, so
 // this lemma and the next two assume nothing of the kind.
 pub proof fn nobody_beats_par(session: Session) {
