@@ -27,6 +27,7 @@ Decided here:
 - The reservoir holds par, and from 40 steps to spare on the first canal down to 12 on the last. A daily canal has 24. Three stars are for using at most a quarter of the spare, and two for at most half.
 - A word may change any number of letters, and may be played again later. One that leaves the barge where it is still costs its water. One that needs more than is left, or is already set, is refused.
 - Undo takes a word back altogether, with its levels, its water and the barge's move. Undo and hints cost no stars.
+- Straight after Restart or Try again, Undo brings the whole voyage back as it was, and saves it. That lasts until a word is played on that canal in any tab, or this tab chooses a canal or is reloaded. Typing, hints and refused words don't end it. The logbook says so all that time, and so does the remark while nothing is typed. Only the tab that restarted can do it, and it learns of another tab's word when that's saved.
 - The daily canal goes by the device's date, and a date has the same canal everywhere.
 - From 1 February 2027 on, no daily canal is one that was set in the 365 days before, and none has the first word of the day before. Two canals are the same when their river, first word, summit and posted difference all agree. The days go round a shuffled list of 1,300, which starts again in August 2030. Earlier dates each drew their own canal, so some of those repeat.
 - Below the tour, Canals lists under "Earlier days" each daily before today that has a saved word or a best, newest first. It's played and scored as on its own day, and the tally counts only the tour's 36 stars. A day whose words have all been taken back, and that has no best, leaves the list.
@@ -96,6 +97,7 @@ For the game on the page, with the built-in list:
 
 - **Canals are never mixed up.** Whatever the player does, par, the hints and the voyage belong to the canal that's open. The reservoir holds that canal's par and spare, and every word played is listed.
 - **Being stranded.** The barge counts as stranded exactly when no further listed words could take it to the summit on the water that's left.
+- **Undo after starting over** gives back exactly the voyage that there was. It can't replace a word that's been played since, or bring back another canal's voyage. At any other time it takes back just the last word. That the offer ends when another tab plays is only tested.
 - **Going back** keeps exactly the words before that row, on the same canal and reservoir. It changes no best.
 - **Dropping** is allowed exactly for a word that left the barge's gate shut. If the next word only put the levels back, that goes too. The other words keep their order and their stops, and each draws exactly the steps that it now raises. The barge stays where it was, on the same canal and reservoir. Spent and the forecast never rise, the stars never fall, and a barge that wasn't stranded still isn't.
 - **Hints.** There's one unless the barge has arrived or is stranded. Its word would be accepted, moves the barge and begins a cheapest way to finish. Hint keeps the typed letters as far as they agree with that word, and gives the next one.
@@ -113,7 +115,7 @@ The next four are proved of the words and bests in the page's memory. **That the
 - **Which canal an id has,** and that every canal is found by its id. The tour's canals, spares and pars are written out in atlas.tests, which also pins the canal of every date from 2007 to 2045, and a week's pars. It also checks that from February 2027 the first word changes every day, and that each week is varied.
 - **The word list:** that it has just the words of words.txt.
 - **The device's date,** in time zones on both sides of UTC, and across midnight.
-- **The handlers:** that each control makes the right move, opens the right canal and saves. Two tabs are compared with a plain model as they take turns to play, undo, go back, restart, use the switch, choose and reload.
+- **The handlers:** that each control makes the right move, opens the right canal and saves. Two tabs are compared with a plain model as they take turns to play, undo, go back, restart, bring a voyage back, use the switch, choose and reload.
 - **Saves that fail:** three tabs are compared with the model while storage fills and empties, to see what each shows, what's saved and when the notice comes. Damaged saves have tests too. The browser has no lock, so two tabs that save within a few milliseconds could lose one change.
 - **A killed browser:** test/killed.py kills Chromium two seconds after each kind of move, and reads back the canal, the words and the best. Saves from earlier versions are tested there too, and in saving.tests.
 - **The reckoning on the page:** when it shows, which limits it strikes out, the verdict and the copied result, and that each button goes back at its own row. The switch is tested to leave the save's text as it was, and to let typing go on.
@@ -145,8 +147,8 @@ All of it is in site/src.
 
 It uses Stet's look, icons, dialog and toasts. It leaves out these parts:
 
-- extra/undo, since a voyage is already the list of its moves, and that list has to outlast a reload.
-- widgets/toasts for the notice of a failed save, since a plain toast can't be taken away when a later save works.
+- extra/undo, since a voyage is already the list of its moves, and that list has to outlast a reload. Only the one voyage from before a restart is kept beside it.
+- widgets/toasts for the notice of a failed save, since a plain toast can't be taken away when a later save works, and for Undo after a restart, since on a phone a toast would cover the logbook's buttons.
 - extra/data_table, since the logbook is a short list in a fixed order, with nothing to sort or filter.
 - widgets/combobox, since a list of matching words would do the player's thinking for them.
 - widgets/tooltips, since "Drop" and "Go back" are labeled in words, and a `title` only adds detail.

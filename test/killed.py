@@ -65,6 +65,7 @@ MOVES = [
     (["Drop"], "First Lift", ["FACED", "FADED"]),
     (["Go back"], "First Lift", []),
     (["Canals", "Otter Holt", *"BEGIN", "Set levels"], "Otter Holt", ["BEGIN"]),
+    (["Restart", "Undo"], "Otter Holt", ["BEGIN"]),
     (["Restart"], "Otter Holt", []),
 ]
 

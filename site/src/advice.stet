@@ -21,6 +21,10 @@ pub fn on_stranding(voyage: Voyage) -> Advice {
   Advice { tone: :bad, text }
 }
 
+pub fn on_starting_over() -> Advice {
+  Advice { tone: :plain, text: "Back at the start. Undo brings back your whole voyage." }
+}
+
 pub fn on_hint(start: [Level]) -> Advice {
   Advice {
     tone: :plain,

@@ -15,6 +15,7 @@ fn current_remark() -> Advice {
     :refused => Advice { tone: :bad, text: "A word needs five letters." }
     :hinted => advice.on_hint(game.draft)
     :typed if game.is_stranded => advice.on_stranding(game.attempt)
+    :typed if game.can_bring_back and game.draft.is_empty() => advice.on_starting_over()
     :typed => advice.on_position(game.attempt)
   }
 }

@@ -76,7 +76,7 @@ pub fn submit() {
   from = @attempt.barge()
   typed = Word.of(@draft) else return refuse()
   @session.play(typed) catch _ { return refuse() }
-  save()
+  save(has_new_word: true)
   @change_count += 1
   set_draft("")
   sail(from)
@@ -111,9 +111,14 @@ pub fn drop_word(row: Size) {
   settle()
 }
 
+// Undo can bring the voyage back, until any tab plays a word on this canal.
+pub live can_bring_back = @session.wiped is not none
+var plays_when_wiped = 0
+
 pub fn start_over() {
   @session.start_over()
   save()
+  @plays_when_wiped = @saved.plays_on(@puzzle.id)
   settle()
 }
 
@@ -123,11 +128,12 @@ pub fn open(chosen: Puzzle) {
   settle()
 }
 
-fn save() { @saved.keep(@session) }
+fn save(has_new_word: Bool = false) { @saved.keep(@session, has_new_word) }
 
 // A save replaces all of a canal's words, so this tab has to take up what another has played there.
 // What a killed browser had lost comes a moment after the page opens, and may be on another canal.
 fn follow_save() {
+  if @can_bring_back and @saved.plays_on(@puzzle.id) != @plays_when_wiped { @session.forget_wiped() }
   shown = if @saved.predates_page and @change_count == 0 { last_open() } else { @puzzle }
   if shown.id == @puzzle.id and @saved.progress.has_words_of(@session) { return }
   @session = @saved.progress.resume(shown)

@@ -42,6 +42,7 @@ pub view Help(on.close) {
       "Your other words draw as if you'd never played it, and it costs no stars. "
       "If the next word only put the levels back, that goes too."
     </p>
+    <p>"Straight after Restart or Try again, Undo brings your whole voyage back."</p>
     <p>
       "On the letter keys, green ones move the barge on, a number is what the letter costs, "
       "and faded ones don't lead to a word. In high contrast, the green keys are filled in instead."

@@ -53,6 +53,7 @@ dd { margin: 0; font: 700 1.7rem/1.2 var(--font-heading) }
 /* A long log scrolls, and doesn't stretch the board beside it. It scrolls by whole pixels, which
    without the padding could shave its last row. */
 .words { flex: 1 1 0; min-height: 6rem; padding-bottom: 2px; overflow-y: auto }
+.offer { margin: 0.3rem 0 0.8rem; font-weight: 700; color: var(--good) }
 .orders { display: grid; gap: 0.5rem; margin: 0; padding-left: 1.1rem }
 .orders li { margin: 0 }
 h3 { margin: 0 0 0.5rem; font-size: 1rem }

@@ -37,7 +37,12 @@ pub view Logbook() {
     </ul>
     <div class="heading"><h3>"Logbook"</h3><ReckoningSwitch/></div>
     if is_fresh {
-      <div class="words"><Orders/></div>
+      <div class="words">
+        if game.can_bring_back {
+          <p class="offer">"Until you play a word, Undo brings back the voyage that you had."</p>
+        }
+        <Orders/>
+      </div>
     } else {
       // The player can scroll back, and any change to the voyage returns to the newest word.
       <div class="words" follow={game.change_count}>
@@ -54,7 +59,7 @@ pub view Logbook() {
       <button disabled={not game.can_hint} on.click={game.take_hint()}>
         <Icon name={icons.lightbulb}/>"Hint"
       </button>
-      <button disabled={is_fresh} class.primary={game.is_stranded} on.click={game.undo()}>
+      <button disabled={is_fresh and not game.can_bring_back} class.primary={game.is_stranded or game.can_bring_back} on.click={game.undo()}>
         <Icon name={icons.undo_2}/>"Undo"
       </button>
       <button disabled={is_fresh} on.click={game.start_over()}>

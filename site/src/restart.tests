@@ -1,6 +1,8 @@
 // Undo after Restart or Try again. The first canal's par is 11, and its reservoir holds 51.
-import test_tabs { css, open_tab, wait }
-import ./helpers { back_button, barge_is_at, bests, draft, figures, logged, play, stars }
+import test_tabs { BrowserTab, css, open_tab, wait }
+import ./helpers {
+  back_button, barge_is_at, bests, choose, draft, figures, logged, open_with, play, remark, stars,
+}
 
 with test_tabs
 
@@ -47,4 +49,90 @@ test "Undo brings back a finish after Try again, but not after a word or a reloa
   tab.click("Restart")
   tab.reload()
   expect logged(tab).is_empty() and tab.is_disabled("Undo")
+}
+
+fn open_restarted() -> BrowserTab {
+  tab = open_with(`{"words":{"first_lift":["CAMEL","DECAF"]}}`)
+  tab.click("Restart")
+  tab
+}
+
+fn is_offered(tab: BrowserTab) -> Bool {
+  tab.is_visible("Until you play a word, Undo brings back the voyage that you had.")
+}
+
+test "the page says that Undo can bring it back, and typing brings the usual advice" {
+  tab = open_restarted()
+  expect remark(tab) == "Back at the start. Undo brings back your whole voyage." and is_offered(tab)
+  expect tab.texts(css(".actions .primary")) == ["Undo"] and tab.is_disabled("Restart")
+  tab.press("d")
+  expect remark(tab).starts_with("To open the next gate") and is_offered(tab)
+  tab.click("Undo")
+  expect remark(tab).starts_with("To open the next gate") and not is_offered(tab)
+}
+
+// What may come between Restart and Undo. "There" is another tab.
+table Between       | is_kept: Bool {
+  hint              | true
+  refused_word      | true
+  switch            | true
+  look_at_canals    | true
+  choice_there      | true
+  word_on_another   | true
+  same_canal        | false
+  another_canal     | false
+  word_undone_there | false
+  word_while_asleep | false
+}
+
+test "only a word on that canal, a choice of canal or a reload ends it, and what's back is saved" {
+  set_time_limit(120s)
+  between = each(Between.all)
+  tab = open_restarted()
+  there = open_tab("/")
+  expect there.is_disabled("Undo") and not is_offered(there)
+  match between {
+    :hint => tab.click("Hint")
+    :refused_word => play(tab, "trust")
+    :switch => tab.click("Reckoning")
+    :look_at_canals => _ = bests(tab)
+    :choice_there => choose(there, "First Lift")
+    :word_on_another => {
+      choose(there, "Otter Holt")
+      play(there, "power")
+    }
+    :same_canal => choose(tab, "First Lift")
+    :another_canal => for title in ["Otter Holt", "First Lift"] { choose(tab, title) }
+    :word_undone_there => {
+      play(there, "faced")
+      there.click("Undo")
+    }
+    :word_while_asleep => {
+      // A tab that wakes finds only the newest save, in which the word has been taken back.
+      there.close()
+      woken_to = played_and_undone_in_another_browser()
+      tab.store(:unsent, "alphabet-canal-locks", woken_to)
+    }
+  }
+
+  expect is_offered(tab) == between.is_kept and tab.is_enabled("Undo") == between.is_kept
+  if between.is_kept { tab.click("Undo") }
+  tab.reload()
+  expect logged(tab).join(" ") == if between.is_kept { "CAMEL DECAF" } else { "" }
+}
+
+fn played_and_undone_in_another_browser() -> Text? {
+  tab = open_tab("/", browser: "another")
+  play(tab, "faced")
+  tab.click("Undo")
+  tab.stored(:unsent, "alphabet-canal-locks")
+}
+
+test "Undo brings it back even if the restart couldn't be saved" {
+  tab = open_with(`{"words":{"first_lift":["CAMEL","DECAF"]}}`)
+  tab.set_storage_full(true)
+  tab.click("Restart")
+  tab.click("Dismiss")
+  tab.click("Undo")
+  expect logged(tab) == ["CAMEL", "DECAF"]
 }

@@ -7,7 +7,15 @@ import ./session { Session }
 const key = "alphabet-canal-locks"
 
 // This is kept in the area `:unsent`, which outlasts a browser that's killed.
-data Save { progress: Progress, at: Moment }
+data Save {
+  progress: Progress,
+  at: Moment,
+
+  // How many words have ever been played on each canal. A tab that was asleep can tell by this that
+  // one was played, even if it has been taken back since.
+  plays: Map<Text, Int> = Map(),
+}
+
 Save is Json { is_saved = true }
 
 // This doesn't save through a `storage.slot`. Once a slot's save has failed, it no longer hears
@@ -35,6 +43,8 @@ pub helper archive(on.outside_change) {
     if @found is some(save) { @older.value.overlaid(save.progress) } else { @older.value }
   }
 
+  pub fn plays_on(id: Str) -> Int { @found?.plays.get(id) else 0 }
+
   // If the save has gone or can't be read, there's nothing to follow.
   fn hear() {
     @found = read()
@@ -46,11 +56,12 @@ pub helper archive(on.outside_change) {
   }
 
   // Saves the session, and all that earlier saves failed to, on top of what any tab has saved.
-  pub fn keep(session: Session) {
+  pub fn keep(session: Session, has_new_word: Bool) {
     @found = read()
     var wanted = copy @progress
     wanted.record(session)
-    save = Save { progress: wanted, at: Clock.now() }
+    var save = Save { progress: wanted, at: Clock.now(), plays: @found?.plays else Map() }
+    if has_new_word { save.plays.get_or_insert(session.puzzle.id, 0) += 1 }
     if write(save) {
       @found = save
       @unsaved = none

@@ -13,14 +13,25 @@ pub type Session {
   pub readonly puzzle: Puzzle,
   pub readonly chart: Chart,
   pub readonly voyage: Voyage,
+
+  // The voyage from before starting over, for as long as Undo would bring it back.
+  pub readonly wiped: Voyage? = none,
 }
   claim @chart.canal == @puzzle.canal and @voyage.canal == @puzzle.canal
   claim @chart.listed == lexicon.words
   claim @voyage.reservoir == @chart.par() + @puzzle.spare
   claim every move in @voyage.moves { lexicon.words.has(move.word) }
 
+  // Bringing it back can't replace a word that was played since, or get round the rules.
+  claim if @wiped is some(wiped) {
+    @voyage.moves.is_empty()
+      and wiped.canal == @voyage.canal
+      and wiped.reservoir == @voyage.reservoir
+      and every move in wiped.moves { lexicon.words.has(move.word) }
+  }
+
 pub fn Session.new(puzzle: Puzzle) -> Session {
-  claim result.puzzle == puzzle and result.voyage.moves.is_empty()
+  claim result.puzzle == puzzle and result.voyage.moves.is_empty() and result.wiped is none
 
   chart = puzzle.chart()
   voyage = pilot.launch(chart, puzzle.spare)
@@ -39,13 +50,25 @@ pub fn Session.play(edit self, word: Word) {
   claim @puzzle == old @puzzle
 
   @voyage.play(word, @chart.listed)
+  @wiped = none
 }
 
 pub fn Session.undo(edit self) {
-  claim @voyage.moves == (old @voyage.moves)[..max((old @voyage.moves).size - 1, 0)]
-  claim @puzzle == old @puzzle
+  claim if (old @wiped) is some(wiped) {
+    @voyage == wiped
+  } else {
+    @voyage.moves == (old @voyage.moves)[..max((old @voyage.moves).size - 1, 0)]
+  }
 
-  @voyage.undo()
+  claim @puzzle == old @puzzle and @wiped is none
+
+  if @wiped.take() is some(wiped) { @voyage = wiped } else { @voyage.undo() }
+}
+
+pub fn Session.forget_wiped(edit self) {
+  claim @wiped is none and @voyage == old @voyage and @puzzle == old @puzzle
+
+  @wiped = none
 }
 
 pub fn Session.go_back(edit self, row: Size) {
@@ -71,8 +94,10 @@ pub fn Session.drop_word(edit self, row: Size) {
 
 pub fn Session.start_over(edit self) {
   claim @voyage.moves.is_empty() and @puzzle == old @puzzle
+  claim if (old @voyage.moves).is_empty() { @wiped == old @wiped } else { @wiped == old @voyage }
 
-  @voyage = pilot.launch(@chart, @puzzle.spare)
+  if @voyage.moves.is_empty() { return }
+  @wiped = replace(edit @voyage, pilot.launch(@chart, @puzzle.spare))
 }
 
 pub fn Session.stars(self) -> Stars {
