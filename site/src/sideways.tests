@@ -1,0 +1,45 @@
+// A phone on its side.
+import test_tabs { BrowserTab, css, open_blank_tab, wait }
+import ./helpers { barge_is_at, draft }
+
+with test_tabs
+
+fn open_sideways(width: Int, height: Int) -> BrowserTab {
+  tab = open_blank_tab()
+  tab.add_touch_screen()
+  tab.resize(width, height)
+  tab.visit("/")
+  tab
+}
+
+// The selectors that have a match which is partly outside the window.
+fn out_of_sight(tab: BrowserTab, width: Int, height: Int, selectors: List<Text>) -> List<Text> {
+  selectors.filter(selector => tab.bounding_boxes(css(selector)).any(box => {
+    box.x < 0.0 or box.y < 0.0 or box.x + box.width > F64(width) or box.y + box.height > F64(height)
+  }))
+}
+
+const playing_parts: List<Text> = [".scene", ".sign", ".tile", ".go", ".remark", ".key"]
+
+test "the picture, the word and the keys stay in sight while a voyage is tapped in" {
+  set_time_limit(120s)
+  (width, height) = each((844, 340), (667, 375))
+  tab = open_sideways(width, height)
+  expect tab.texts(css(".sign")) == ["≤6"] and tab.count(css(".key")) == 27
+  for word in ["DECAF", "CABAL"] {
+    expect out_of_sight(tab, width, height, playing_parts) == []
+    for letter in word.chars {
+      tab.tap("{letter}")
+      expect out_of_sight(tab, width, height, playing_parts) == []
+    }
+
+    expect draft(tab) == word and not tab.overflows_horizontally(css("html"))
+    tab.tap("Set levels")
+    expect out_of_sight(tab, width, height, playing_parts) == []
+    wait(4s)
+    if word == "DECAF" { expect barge_is_at(tab, 770, 370) }
+  }
+
+  expect tab.is_visible("A perfect passage!")
+  expect out_of_sight(tab, width, height, [".scene", ".barge", ".verdict"]) == []
+}
