@@ -1,6 +1,6 @@
 // A phone on its side.
 import test_tabs { BrowserTab, css, open_blank_tab, wait }
-import ./helpers { barge_is_at, draft }
+import ./helpers { barge_is_at, choose, draft, play }
 
 with test_tabs
 
@@ -42,4 +42,40 @@ test "the picture, the word and the keys stay in sight while a voyage is tapped 
 
   expect tab.is_visible("A perfect passage!")
   expect out_of_sight(tab, width, height, [".scene", ".barge", ".verdict"]) == []
+}
+
+// These have the longest title and the longest remarks, and two come back up from the logbook.
+type Scene = daily | hinted | too_dear | stranded | undone | restarted
+
+test "on any phone's side, all that's played with is in sight, big enough, apart and still" {
+  set_time_limit(300s)
+  (width, height) = each((568, 320), (640, 300), (667, 375), (740, 360), (844, 340), (956, 440))
+  tab = open_sideways(width, height)
+  keys = tab.bounding_boxes(css(".key"))
+  for scene in Scene.all {
+    match scene {
+      :daily => choose(tab, "Daily, 2027-03-01")
+      :hinted => tab.tap("Hint")
+      :too_dear => {
+        choose(tab, "First Lift")
+        play(tab, "trust")
+      }
+      :stranded => for word in ["decaf", "drove"] { play(tab, word) }
+      :undone => tab.tap("Undo")
+      :restarted => tab.tap("Restart")
+    }
+
+    expect out_of_sight(tab, width, height, playing_parts) == []
+    expect not tab.overflows_horizontally(css("html, .key, .remark, .posted"))
+    expect tab.bounding_box(css(".scene")).width >= 300.0
+    expect tab.bounding_boxes(css(".key")) == keys
+    expect tab.bounding_boxes(css(".key, .go")).all(key => min(key.width, key.height) >= 24.0)
+    parts = tab.bounding_boxes(css(playing_parts.join(", ") + ", header button"))
+    for i, part in parts { expect not parts[..i].any(other => other.overlaps(part)) }
+  }
+
+  for word in ["candy", "decaf", "beach", "cabal"] { play(tab, word) }
+  expect out_of_sight(tab, width, height, [".scene", ".verdict"]) == []
+  tab.tap("Show a cheapest route")
+  expect not tab.overflows_horizontally(css("html, .arrival, .choices button"))
 }
