@@ -65,6 +65,7 @@ Decided here:
 ### On the screen
 
 - In high contrast, whatever color alone would tell is told by shape. Earned stars, green keys, the differences at gates that would open, raised letters and the main button are filled in. Bad news is boxed, and the next tile and the open canal's card have thick edges. The picture keeps its own colors.
+- A phone on its side has the picture and the word on the left, and the remark and the keys, or the verdict, on the right. The canal's name and the posted difference take the title's place, and the logbook is below. That's for any window from 560 to 960 wide that's at most 480 high.
 
 ## Limits
 
@@ -125,6 +126,7 @@ The next four are proved of the words and bests in the page's memory. **That the
 - **Spelling:** that letters go at the end of the word however it was clicked or tabbed to, and that Enter then plays it.
 - **The drawn barge** never gets ahead of the real one, and always catches up. That's checked after each event in the page tests.
 - **High contrast:** test/contrast.py reads the stars, the keys and the cards from the pixels, in Chromium's light and dark forced colors. It also checks that each state that a view marks can be seen, unless words say the same.
+- **A phone on its side:** that the picture, the posted difference, the word, the remark and the keys are in sight together and big enough, in six sizes from 568 by 320 to 956 by 440.
 - **What's on the screen:** the picture, the figures, the messages, the keys and fitting a phone. Page tests read these back and compare them with answers worked out by hand.
 
 The route finder, the forecast and the wastes are also compared with a plain search on generated canals. The ordinary colors, the look and the animations were only checked by eye, from still pictures.

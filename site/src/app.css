@@ -30,3 +30,22 @@ h1 { margin: 0 auto 0 0; font-size: 1.45rem }
   h1 { font-size: clamp(1rem, 5vw, 1.45rem) }
   .board { margin-bottom: 0.6rem }
 }
+
+/* A phone on its side has the keys beside the picture, which is as large as leaves room for the
+   word under it. The parts' own sheets have the same query. */
+@media (min-width: 35rem) and (max-width: 60rem) and (max-height: 30rem) {
+  main { grid-template: "briefing header" 3rem "board board" "logbook logbook" / minmax(0, 1fr) auto; gap: 0 0.75rem }
+  header { min-height: 0 }
+  h1 { position: absolute; width: 1px; overflow: hidden; clip-path: inset(50%); white-space: nowrap }
+
+  .board {
+    display: grid;
+    grid-template:
+      "picture remark" auto
+      "picture keys" auto
+      "entry keys" auto / max(19rem, min(56%, 2 * (100dvh - 8.25rem))) minmax(0, 1fr);
+  }
+
+  .picture { grid-area: picture; container-type: inline-size }
+  .controls { display: contents }
+}

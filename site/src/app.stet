@@ -28,7 +28,7 @@ view Page() {
     </header>
     <Briefing/>
     <section class="board" aria-label="The locks">
-      <Picture key={game.puzzle.id}/>
+      <div class="picture"><Picture key={game.puzzle.id}/></div>
       <div class="controls">
         if game.is_moored { <Arrival key={game.puzzle.id}/> } else { <Entry/><Keyboard/> }
       </div>

@@ -21,3 +21,13 @@ h2 { font-size: 1.6rem }
 h3 { margin: 0 0 0.4rem; font-size: 1rem }
 
 .choices { display: grid; gap: 0.4rem; width: 11.5rem }
+
+@media (min-width: 35rem) and (max-width: 60rem) and (max-height: 30rem) {
+  .arrival { grid-area: 1 / 2 / -1; gap: 0.4rem; padding: 0.4rem }
+  .verdict { gap: 0.1rem; font-size: 0.85rem; line-height: 1.3 }
+  .award { font-size: 1.6rem }
+  h2 { font-size: 1.15rem }
+  .cheapest { max-width: 100% }
+  .choices { grid-template-columns: 1fr 1fr; gap: 0.25rem; width: 100% }
+  .choices button { padding: 0 0.25rem; font-size: 0.8rem; line-height: 1.1; white-space: normal }
+}

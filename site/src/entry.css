@@ -87,6 +87,14 @@
   .remark { display: grid; align-content: center; min-height: 2.6em; font-size: 0.9rem; line-height: 1.3 }
 }
 
+@media (min-width: 35rem) and (max-width: 60rem) and (max-height: 30rem) {
+  .entry { grid-area: entry; container-type: inline-size; margin: 1.25rem 0 0.3rem }
+  .remark { grid-area: remark; display: grid; align-content: center; min-height: 3.9em; margin: 0.2rem 0.4rem; font-size: 0.85rem; line-height: 1.3 }
+
+  /* Coming back to the word from the logbook brings the picture into sight too. */
+  .tiles input { scroll-margin-top: 100dvh }
+}
+
 /* In high contrast, what's green is filled in, and what's red is boxed. */
 @media (forced-colors: active) {
   .gap.open { forced-color-adjust: none; border-color: CanvasText; background: CanvasText; color: Canvas }

@@ -33,6 +33,12 @@
   .erase { grid-column: auto }
 }
 
+@media (min-width: 35rem) and (max-width: 60rem) and (max-height: 30rem) {
+  .keyboard { grid-area: keys; grid-template-columns: repeat(7, minmax(0, 1fr)); padding: 0 0.4rem 0.4rem }
+  .key { height: auto; min-height: 2.4rem }
+  .erase { grid-column: span 2 }
+}
+
 @media (forced-colors: active) {
   .opens, .opens:hover { forced-color-adjust: none; border-color: ButtonText; background: ButtonText }
   .opens b, .opens small { color: ButtonFace }

@@ -69,3 +69,8 @@ h3 { margin: 0 0 0.5rem; font-size: 1rem }
   .posted { justify-self: end; gap: 0.5rem; font-size: 0.8rem }
   .sign { width: 2.4rem; height: 2.4rem; font-size: 1rem }
 }
+
+@media (min-width: 35rem) and (max-width: 60rem) and (max-height: 30rem) {
+  .briefing { gap: 0.75rem; padding-block: 0 }
+  .posted { justify-self: start }
+}
