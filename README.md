@@ -72,10 +72,15 @@ Decided here:
 - **Some things can still be lost.**
   - If the browser is killed: the last two seconds of moves, and the last minute's use of the Reckoning switch. A move that's made in the moment before the others come back gives way to them. The copy that outlasts a kill is in IndexedDB, and if the browser refuses only that, there's no notice, and a kill can take a minute of moves.
   - If a save has failed: whatever that tab hasn't saved by the time that it's reloaded or closed. Making room isn't enough, since it takes another move.
+  - If two tabs save within a few milliseconds, even on different canals: one's move, and any best that it made, with no notice. The browser has no lock to prevent it, but one person could hardly do it.
   - Everything, if the site's data is cleared, or a private window is closed.
   - Words that are played in a tab that still runs an earlier version, on a canal that this version has saved. Its bests are kept.
 - **A damaged save isn't reported.** Only editing it by hand causes that. If any part can't be read, such as a best with four stars, the game starts afresh without a word, or from what an earlier version saved, and all the other bests are gone. The old text is set aside, under a key that ends in `alphabet-canal-locks.unread`. A best that can be read is believed, even one that nobody could beat.
-- **The word list lacks some real words,** such as ABACI, ADZES and TITRE. It's site/src/words.txt, and has about 4,600, with plurals and both British and American spellings. It was written for this game, and not taken from a dictionary. Changing it can change a canal's par, and cut short a saved voyage.
+- **The word list lacks some real words,** such as ABACI, ABEAM, ADZES and TITRE, so par and "No route uses less" are true only of this list. It's site/src/words.txt, and has about 4,600, with plurals and both British and American spellings. It was written for this game, and not taken from a dictionary. Changing it can change a canal's par.
+- **A saved word that's no longer listed cuts its voyage short,** with no notice, and choosing that canal saves it so. This matters only if the list changes.
+- **An earlier day can go out of reach.** If it has no best, and its only word is dropped or all are taken back, it leaves Canals, and can't be returned to once another canal is opened.
+- **A reload can change a tab's canal.** It opens the one on which any tab last saved. The other voyage is still there, in Canals.
+- **A slow second tap can land on another button,** since "Go back" and "Drop" can make a phone's page jump, and "Show a cheapest route" moves its neighbors. Undo reverses a stray Restart or Try again, and Canals a stray "Next canal". A word that a stray Undo took has to be played again.
 
 ## What's proved
 
@@ -117,7 +122,7 @@ The next four are proved of the words and bests in the page's memory. **That the
 - **The word list:** that it has just the words of words.txt.
 - **The device's date,** in time zones on both sides of UTC, and across midnight.
 - **The handlers:** that each control makes the right move, opens the right canal and saves. Two tabs are compared with a plain model as they take turns to play, undo, go back, restart, bring a voyage back, use the switch, choose and reload.
-- **Saves that fail:** three tabs are compared with the model while storage fills and empties, to see what each shows, what's saved and when the notice comes. Damaged saves have tests too. The browser has no lock, so two tabs that save within a few milliseconds could lose one change.
+- **Saves that fail:** three tabs are compared with the model while storage fills and empties, to see what each shows, what's saved and when the notice comes. Damaged saves have tests too.
 - **A killed browser:** test/killed.py kills Chromium two seconds after each kind of move, and reads back the canal, the words and the best. Saves from earlier versions are tested there too, and in saving.tests.
 - **The reckoning on the page:** when it shows, which limits it strikes out, the verdict and the copied result, and that each button goes back at its own row. The switch is tested to leave the save's text as it was, and to let typing go on.
 - **Drop on the page:** which rows have it, that each button drops its own row and saves, and that a double click drops once. Two tabs are compared with the plain model after a drop. Rows are measured from 320 wide up, to see that they fit and are no taller, and that Drop is well away from Go back.

@@ -1,5 +1,7 @@
 # Reviews
 
+These say what was seen at the time. Both bugs have since been mended, and so have the tab that stays unable to save, the killed browser, the wiped voyage and the phone on its side. The other points are in README.md, under Limits.
+
 ## 8 January 2027, at 5ce7683
 
 One bug was found, in saving. None was found in the rules of play, the reckoning or Drop.
