@@ -70,7 +70,7 @@ Decided here:
 ## Limits
 
 - **Some things can still be lost.**
-  - If the browser is killed: the last two seconds of moves, and the last minute's use of the Reckoning switch. A move that's made in the moment before the others come back gives way to them. The copy that outlasts a kill is in IndexedDB, and if the browser refuses only that, there's no notice, and a kill can take a minute of moves.
+  - If the browser is killed: the last two seconds of moves, and the last minute's use of the Reckoning switch. A move that's made in the moment before the others come back gives way to them. The copy that outlasts a kill is in IndexedDB, and if the browser refuses only that, the game can't tell, and a kill can take a minute of moves.
   - If a save has failed: whatever that tab hasn't saved by the time that it's reloaded or closed. Making room isn't enough, since it takes another move.
   - If two tabs save within a few milliseconds, even on different canals: one's move, and any best that it made, with no notice. The browser has no lock to prevent it, but one person could hardly do it.
   - Everything, if the site's data is cleared, or a private window is closed.
@@ -103,7 +103,7 @@ For the game on the page, with the built-in list:
 
 - **Canals are never mixed up.** Whatever the player does, par, the hints and the voyage belong to the canal that's open. The reservoir holds that canal's par and spare, and every word played is listed.
 - **Being stranded.** The barge counts as stranded exactly when no further listed words could take it to the summit on the water that's left.
-- **Undo after starting over** gives back exactly the voyage that there was. It can't replace a word that's been played since, or bring back another canal's voyage. At any other time it takes back just the last word. That the offer ends when another tab plays is only tested.
+- **Undo after starting over** gives back exactly the voyage that there was. It can't replace a word that this tab has played since, or bring back another canal's voyage. At any other time it takes back just the last word. That it ends with another tab's word, a choice of canal or a reload is only tested.
 - **Going back** keeps exactly the words before that row, on the same canal and reservoir. It changes no best.
 - **Dropping** is allowed exactly for a word that left the barge's gate shut. If the next word only put the levels back, that goes too. The other words keep their order and their stops, and each draws exactly the steps that it now raises. The barge stays where it was, on the same canal and reservoir. Spent and the forecast never rise, the stars never fall, and a barge that wasn't stranded still isn't.
 - **Hints.** There's one unless the barge has arrived or is stranded. Its word would be accepted, moves the barge and begins a cheapest way to finish. Hint keeps the typed letters as far as they agree with that word, and gives the next one.

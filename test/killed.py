@@ -52,6 +52,11 @@ def a_finish_is_kept(browser):
     expect(bests(tab), ["3 of 36 stars", "best 11"])
 
 
+def the_first_word_ever_is_kept(browser):
+    browser.open_tab().play("CAMEL")
+    expect_voyage(kill_and_reopen(browser), "First Lift", ["CAMEL"])
+
+
 OLD_SAVE = {
     "current": "otter_holt",
     "words": {"otter_holt": ["POWER"], "first_lift": ["CAMEL", "FACED", "FADED"]},
@@ -92,4 +97,4 @@ def run(check):
 
 # They spend their time waiting, so they run side by side.
 with concurrent.futures.ThreadPoolExecutor() as pool:
-    list(pool.map(run, [every_kind_of_move_is_kept, a_finish_is_kept]))
+    list(pool.map(run, [every_kind_of_move_is_kept, a_finish_is_kept, the_first_word_ever_is_kept]))

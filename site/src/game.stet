@@ -133,7 +133,9 @@ fn save(has_new_word: Bool = false) { @saved.keep(@session, has_new_word) }
 // A save replaces all of a canal's words, so this tab has to take up what another has played there.
 // What a killed browser had lost comes a moment after the page opens, and may be on another canal.
 fn follow_save() {
-  if @can_bring_back and @saved.plays_on(@puzzle.id) != @plays_when_wiped { @session.forget_wiped() }
+  is_played_since = @saved.plays_on(@puzzle.id) != @plays_when_wiped
+  if @can_bring_back and is_played_since { @session.forget_wiped() }
+
   shown = if @saved.predates_page and @change_count == 0 { last_open() } else { @puzzle }
   if shown.id == @puzzle.id and @saved.progress.has_words_of(@session) { return }
   @session = @saved.progress.resume(shown)

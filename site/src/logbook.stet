@@ -59,7 +59,11 @@ pub view Logbook() {
       <button disabled={not game.can_hint} on.click={game.take_hint()}>
         <Icon name={icons.lightbulb}/>"Hint"
       </button>
-      <button disabled={is_fresh and not game.can_bring_back} class.primary={game.is_stranded or game.can_bring_back} on.click={game.undo()}>
+      <button
+        disabled={is_fresh and not game.can_bring_back}
+        class.primary={game.is_stranded or game.can_bring_back}
+        on.click={game.undo()}
+      >
         <Icon name={icons.undo_2}/>"Undo"
       </button>
       <button disabled={is_fresh} on.click={game.start_over()}>

@@ -34,7 +34,7 @@ pub helper archive(on.outside_change) {
   pub live progress = if @unsaved is some(unsaved) { stored().overlaid(unsaved) } else { stored() }
   pub var is_warning = false
 
-  // If a save like that turns up, it's what a killed browser had lost, and not another tab's move.
+  // A save that turns up, but was made before this page opened, is what a killed browser had lost.
   pub live predates_page = @found is some(save) and save.at < @opened_at
 
   live other_tabs = storage.watch(key, on.outside_change: hear())
@@ -58,11 +58,12 @@ pub helper archive(on.outside_change) {
   // Saves the session, and all that earlier saves failed to, on top of what any tab has saved.
   pub fn keep(session: Session, has_new_word: Bool) {
     @found = read()
+    if @found is none { set_aside_damaged() }
     var wanted = copy @progress
     wanted.record(session)
     var save = Save { progress: wanted, at: Clock.now(), plays: @found?.plays else Map() }
     if has_new_word { save.plays.get_or_insert(session.puzzle.id, 0) += 1 }
-    if write(save) {
+    if Storage.set(:unsent, key, json.encode(save)) {
       @found = save
       @unsaved = none
       @is_warning = false
@@ -79,13 +80,11 @@ pub helper archive(on.outside_change) {
 
 fn read() -> Save? { json.try_decode<Save>(try Storage.get(:unsent, key)) }
 
-fn write(save: Save) -> Bool {
-  // A save that can't be read is set aside, if there's room, so that someone could mend it.
-  if read() is none and Storage.get(:unsent, key) is some(damaged) {
-    _ = Storage.set(:unsent, "{key}.unread", damaged)
-  }
-
-  Storage.set(:unsent, key, json.encode(save))
+// A save that can't be read is copied before it's replaced, if there's room, so that someone could
+// mend it.
+fn set_aside_damaged() {
+  damaged = Storage.get(:unsent, key) else return
+  _ = Storage.set(:unsent, "{key}.unread", damaged)
 }
 
 pub view SaveWarning(on.dismiss) {
