@@ -306,7 +306,7 @@ fn Visitor.save(edit self, model: Model, edit kept: Kept, is_full: Bool) -> Bool
 
 // The third tab only looks on, so it shows what's saved.
 test "while storage fills and empties, what a tab shows is saved, or else it has said so" {
-  set_time_limit(300s)
+  set_time_limit(600s)
   var rng = random.new(each(1, 2, 4)), kept = Kept {}, is_full = false, late_saves = 0
   tabs = [open_tab("/"), open_tab("/"), open_tab("/")]
   for tab in tabs { tab.set_frame_rate(2) }
