@@ -1,8 +1,8 @@
 // The first canal begins at CANAL. Its par is 11, and it has 40 to spare.
 import test_tabs { css, open_tab, wait }
 import ./helpers {
-  barge_is_at, choose, draft, figures, levels, logged, open_with, play, remark, save_elsewhere,
-  stars, wasted,
+  barge_is_at, bests, choose, draft, figures, levels, logged, open_with, play, remark,
+  save_elsewhere, stars, wasted,
 }
 
 with test_tabs
@@ -118,6 +118,16 @@ test "over par, the verdict names the worst word, and a retry from it can finish
     == ["Next canal", "Show a cheapest route", "Try again", "Copy result"]
   tab.click("Copy result")
   expect (tab.copied() else "").ends_with("\nWaste by word: 0, 0")
+}
+
+test "a retry from a voyage's only word leaves nothing to undo, and keeps the best" {
+  tab = open_tab("/")
+  play(tab, "films")
+  expect stars(tab, ".award") == "2 of 3 stars"
+  expect tab.texts(css(".verdict p"))
+    == ["1 word and 30 steps of water, 19 over par.", "FILMS wasted the most: 19."]
+  tab.click("Retry from FILMS")
+  expect logged(tab).is_empty() and tab.is_disabled("Undo") and bests(tab) == ["best 30"]
 }
 
 test "of two words that wasted as much, the retry is from the earlier" {

@@ -91,6 +91,22 @@ test "a day that was finished and tried again is listed with its best, above an 
   expect levels(tab) == "HMARSHU" and logged(tab).is_empty() and tab.is_focused("Next word")
 }
 
+test "a day with no best leaves the list on Restart, and returns with its voyage on Undo" {
+  set_time_limit(120s)
+  tab = open_with(`{"current":"2027-01-07","words":{"2027-01-07":["MEDIC"]}}`)
+  tab.click("Canals")
+  expect earlier(tab) == ["Daily, 2027-01-07"]
+  tab.click("Close")
+  tab.click("Restart")
+  tab.click("Canals")
+  expect earlier(tab).is_empty() and not tab.is_visible("Earlier days")
+  tab.click("Close")
+  tab.click("Undo")
+  expect logged(tab) == ["MEDIC"] and figures(tab) == "7 46 29"
+  tab.click("Canals")
+  expect earlier(tab) == ["Daily, 2027-01-07"]
+}
+
 test "today's daily becomes an earlier day at midnight, but only if it was played" {
   set_time_limit(120s)
   is_played = each(true, false)

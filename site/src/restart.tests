@@ -51,6 +51,33 @@ test "Undo brings back a finish after Try again, but not after a word or a reloa
   expect logged(tab).is_empty() and tab.is_disabled("Undo")
 }
 
+test "a stranded voyage comes back stranded, and the next Undo takes back one word" {
+  tab = open_tab("/")
+  for word in ["decaf", "drove"] { play(tab, word) }
+  tab.click("Restart")
+  tab.click("Undo")
+  expect logged(tab) == ["DECAF", "DROVE"] and figures(tab) == "51 0 11 58"
+  expect remark(tab).starts_with("Stranded!") and tab.is_disabled("Hint")
+  expect tab.name_of(css(".scene")).ends_with("the barge is at chamber 5.")
+  tab.click("Undo")
+  expect logged(tab) == ["DECAF"] and figures(tab) == "5 46 11"
+}
+
+test "when two tabs restart in turn, only the later voyage can be brought back" {
+  set_time_limit(120s)
+  first = open_tab("/")
+  second = open_tab("/")
+  for word in ["camel", "decaf"] { play(first, word) }
+  first.click("Restart")
+  play(second, "faced")
+  second.click("Restart")
+  expect first.is_disabled("Undo") and second.is_enabled("Undo")
+  second.click("Undo")
+  for tab in [first, second] {
+    expect logged(tab) == ["FACED"] and figures(tab) == "7 44 11"
+  }
+}
+
 fn open_restarted() -> BrowserTab {
   tab = open_with(`{"words":{"first_lift":["CAMEL","DECAF"]}}`)
   tab.click("Restart")

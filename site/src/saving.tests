@@ -1,10 +1,32 @@
 // Saves that fail, come late or are old. The first canal's par is 11, and its reservoir holds 51.
 import test_tabs { css, open_tab }
 import ./helpers {
-  bests, choose, figures, is_warned, logged, open_with, play, save_elsewhere, stars,
+  bests, choose, drop_button, figures, is_warned, logged, open_with, play, save_elsewhere, stars,
 }
 
 with test_tabs
+
+// Players already have saves in this form.
+test "a save has just this text, but for its time, and the page opens from it" {
+  set_time_limit(120s)
+  at = "2027-01-09T01:33:16.474Z"
+  text = `{"progress":{"current":"otter_holt","words":{"first_lift":["DECAF","CABAL"],"otter_holt":["POWER"]},"bests":{"first_lift":{"spent":11,"stars":3}}},"at":"2027-01-09T01:33:16.474Z","plays":{"first_lift":3,"otter_holt":1}}`
+  tab = open_tab("/")
+  play(tab, "camel")
+  tab.click("Undo")
+  for word in ["decaf", "cabal"] { play(tab, word) }
+  choose(tab, "Otter Holt")
+  play(tab, "power")
+  written = tab.stored(:unsent, "alphabet-canal-locks") else ""
+  save = json.try_decode<Save>(written) else panic("the save can't be read")
+  expect written == text.replace(at, "{save.at}")
+
+  other = open_tab("/", browser: "another")
+  other.store(:unsent, "alphabet-canal-locks", text, is_heard: false)
+  other.reload()
+  expect other.is_visible("Otter Holt") and figures(other) == "4 38 10"
+  expect bests(other) == ["best 11"]
+}
 
 test "once there's room, the next move is saved, and so is what another tab saved meanwhile" {
   set_time_limit(120s)
@@ -47,6 +69,28 @@ test "a new best brings the notice again, and is saved later though its voyage h
   expect not is_warned(first)
   first.reload()
   expect logged(first) == ["DECAF"] and figures(first) == "5 46 11" and bests(first) == ["best 15"]
+}
+
+test "each drop that makes a new best brings the notice again, but Try again doesn't" {
+  set_time_limit(120s)
+  tab = open_tab("/")
+  tab.set_storage_full(true)
+  for word in ["candy", "decaf", "beach", "cabal"] { play(tab, word) }
+  tab.click("Dismiss")
+  for (row, expected) in [(1, "15 36 11 15"), (2, "11 40 11 11")] {
+    expect not is_warned(tab)
+    tab.click(drop_button(row))
+    expect figures(tab) == expected and is_warned(tab)
+    tab.click("Dismiss")
+  }
+
+  tab.click("Try again")
+  expect not is_warned(tab)
+  tab.set_storage_full(false)
+  tab.click("Undo")
+  tab.reload()
+  expect tab.is_visible("First Lift") and logged(tab) == ["DECAF", "CABAL"]
+  expect bests(tab) == ["best 11"]
 }
 
 test "if two tabs changed one canal, the words that are saved later stand, with the lower best" {
@@ -145,4 +189,11 @@ test "nor does it take a player from the canal that they've begun on" {
   play(tab, "camel")
   save_elsewhere(tab, older_save, day: "2027-02-28")
   expect tab.texts(css(".briefing h2")) == ["First Lift"]
+}
+
+test "nor from a canal on which the page has taken up another tab's words" {
+  tab = open_tab("/")
+  save_elsewhere(tab, `{"words":{"first_lift":["CAMEL"]}}`)
+  save_elsewhere(tab, older_save, day: "2027-02-28")
+  expect tab.texts(css(".briefing h2")) == ["First Lift"] and logged(tab) == ["DECAF", "CABAL"]
 }

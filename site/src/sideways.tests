@@ -44,6 +44,22 @@ test "the picture, the word and the keys stay in sight while a voyage is tapped 
   expect out_of_sight(tab, width, height, [".scene", ".barge", ".verdict"]) == []
 }
 
+test "the keys are beside the picture in windows from 560 to 960 wide and at most 480 high" {
+  set_time_limit(120s)
+  (width, height, is_beside) = each(
+    (560, 480, true),
+    (960, 480, true),
+    (559, 480, false),
+    (961, 480, false),
+    (844, 481, false),
+  )
+  tab = open_sideways(width, height)
+  picture = tab.bounding_box(css(".scene"))
+  keys = tab.bounding_box(css(".keyboard"))
+  expect (keys.x >= picture.x + picture.width) == is_beside
+  expect (keys.y >= picture.y + picture.height) == not is_beside
+}
+
 // These have the longest title and the longest remarks, and two come back up from the logbook.
 type Scene = daily | hinted | too_dear | stranded | undone | restarted
 
