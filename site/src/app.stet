@@ -42,18 +42,18 @@ view Page() {
 }
 
 view Picture() {
-  canal = game.attempt.canal
-  word = game.attempt.word()
+  canal = game.voyage.canal
+  word = game.voyage.word()
 
   <Scene
     canal={canal}
     word={word}
     barge={game.shown_barge}
-    water_left={game.attempt.water_left()}
-    reservoir={game.attempt.reservoir}
+    water_left={game.voyage.water_left()}
+    reservoir={game.voyage.reservoir}
   >
-    <Preview canal={canal} word={word} barge={game.attempt.barge()} sketch={game.outlook}/>
-    if game.is_filling { <Pouring voyage={game.attempt}/> }
+    <Preview canal={canal} word={word} barge={game.voyage.barge()} sketch={game.outlook}/>
+    if game.is_filling { <Pouring voyage={game.voyage}/> }
     if game.is_moored { <Confetti/> }
   </Scene>
 }

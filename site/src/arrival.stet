@@ -10,7 +10,7 @@ pub view Arrival() {
   // The cheapest route would spoil another try, so it's only shown to those who ask.
   var shows_cheapest = false
 
-  spent = game.attempt.spent()
+  spent = game.voyage.spent()
   worst = reckoning.worst_row(game.wastes)
 
   <div class="arrival">
@@ -19,7 +19,7 @@ pub view Arrival() {
       <h2>
         if spent == game.par { "A perfect passage!" } else { "You reached the summit!" }
       </h2>
-      <p>{summary(game.attempt.moves.size, spent, game.par)}</p>
+      <p>{summary(game.voyage.moves.size, spent, game.par)}</p>
       if worst is some(row) {
         <p class="worst">"{word_in(row)} wasted the most: {game.wastes[row]}."</p>
       }
@@ -46,7 +46,7 @@ pub view Arrival() {
   </div>
 }
 
-fn word_in(row: Size) -> Text { game.attempt.moves[row].word.text() }
+fn word_in(row: Size) -> Text { game.voyage.moves[row].word.text() }
 
 fn summary(word_count: Int, spent: Int, par: Int) -> Text {
   effort = "{word_count.with_noun("word", "words")} and {spent.with_noun("step", "steps")} of water"
@@ -56,7 +56,7 @@ fn summary(word_count: Int, spent: Int, par: Int) -> Text {
 // This leaves the words out, so that it spoils nothing for whoever it's sent to.
 fn copy_result() {
   stars = "★".repeat(game.stars) + "☆".repeat(3 - game.stars)
-  score = summary(game.attempt.moves.size, game.attempt.spent(), game.par)
+  score = summary(game.voyage.moves.size, game.voyage.spent(), game.par)
   wastes = "Waste by word: {game.wastes.map(waste => "{waste}").join(", ")}"
   if await Clipboard.write("Alphabet Canal Locks: {game.puzzle.title} {stars}\n{score}\n{wastes}") {
     toasts.show("Copied.", kind: :success)

@@ -8,21 +8,21 @@ live remark = current_remark()
 
 fn current_remark() -> Advice {
   if Word.of(game.draft) is some(typed) {
-    return advice.on_word(game.session.chart, game.attempt, typed)
+    return advice.on_word(game.session.chart, game.voyage, typed)
   }
 
   match game.draft_event {
     :refused => Advice { tone: :bad, text: "A word needs five letters." }
     :hinted => advice.on_hint(game.draft)
-    :typed if game.is_stranded => advice.on_stranding(game.attempt)
+    :typed if game.is_stranded => advice.on_stranding(game.voyage)
     :typed if game.can_bring_back and game.draft.is_empty() => advice.on_starting_over()
-    :typed => advice.on_position(game.attempt)
+    :typed => advice.on_position(game.voyage)
   }
 }
 
 pub view Entry() {
   <form class="entry" on.submit={game.submit()}>
-    <p class="cost" class.over={game.outlook.water > game.attempt.water_left()}>
+    <p class="cost" class.over={game.outlook.water > game.voyage.water_left()}>
       "Draws " <b>"{game.outlook.water}"</b>
     </p>
     <div class="tiles" class.refused={game.draft_event == :refused}>
@@ -43,7 +43,7 @@ pub view Entry() {
 view Tile(slot: Int) {
   <div class="tile" class.next={slot == game.draft.size} aria-hidden="true">
     if game.draft.get(slot) is some(level) {
-      raised = steps_raised(game.attempt.word().levels[slot], level)
+      raised = steps_raised(game.voyage.word().levels[slot], level)
       <b>{letter_of(level)}</b>
       <small class.free={raised == 0}>
         if raised == 0 { "free" } else { "+{raised}" }
@@ -54,12 +54,12 @@ view Tile(slot: Int) {
 
 // The difference that the draft would leave at a gate.
 view Gap(gate: Gate) {
-  canal = game.attempt.canal
+  canal = game.voyage.canal
 
   <span
     class="gap"
     class.open={canal.is_open(game.outlook.word, gate)}
-    class.passed={gate < game.attempt.barge()}
+    class.passed={gate < game.voyage.barge()}
     style.left="{gate * 20}%"
     aria-hidden="true"
   >

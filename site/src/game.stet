@@ -24,7 +24,7 @@ fn last_open() -> Puzzle { atlas.find(@saved.progress.current) else atlas.tour[0
 pub var session = @saved.progress.resume(last_open())
 
 pub live puzzle = @session.puzzle
-pub live attempt = @session.voyage
+pub live voyage = @session.voyage
 pub live par = @session.chart.par()
 pub live stars = @session.stars()
 pub live is_stranded = @session.is_stranded()
@@ -34,7 +34,7 @@ pub live wastes = @session.wastes()
 // The switch has a slot of its own, so that using it never writes to the voyages and bests.
 live reckoning_switch = storage.slot("alphabet-canal-locks-reckoning", false, shows_notice: false)
 pub live wants_reckoning = @reckoning_switch.value
-pub live shows_reckoning = @wants_reckoning or @attempt.has_arrived() or @is_stranded
+pub live shows_reckoning = @wants_reckoning or @voyage.has_arrived() or @is_stranded
 
 pub fn switch_reckoning(is_on: Bool) {
   @reckoning_switch.set(is_on)
@@ -45,24 +45,24 @@ pub fn switch_reckoning(is_on: Bool) {
 pub var change_count = 0
 
 pub var draft: Draft = []
-pub live outlook = Sketch.of(@attempt, @draft)
+pub live outlook = Sketch.of(@voyage, @draft)
 
 // What last happened to the draft, which decides what's said about it.
 pub type DraftEvent = typed | refused | hinted
 pub var draft_event = DraftEvent.typed
 
 // A move counts at once, but the barge on the screen takes a moment to catch up with it.
-pub var shown_barge: Place = @attempt.barge()
+pub var shown_barge: Place = @voyage.barge()
 pub var is_filling = false
-pub live is_moored = @attempt.has_arrived() and not sail.running
+pub live is_moored = @voyage.has_arrived() and not sail.running
 
 // The barge on the screen never gets ahead of the real one, and always catches up.
-tested claim @shown_barge <= @attempt.barge()
-tested claim sail.running or (@shown_barge == @attempt.barge() and not @is_filling)
-tested claim if @attempt.has_arrived() { @draft.is_empty() }
+tested claim @shown_barge <= @voyage.barge()
+tested claim sail.running or (@shown_barge == @voyage.barge() and not @is_filling)
+tested claim if @voyage.has_arrived() { @draft.is_empty() }
 
 pub fn set_draft(text: Str) {
-  typed = if @attempt.has_arrived() { [] } else { levels_in(text) }
+  typed = if @voyage.has_arrived() { [] } else { levels_in(text) }
   @draft = typed[..min(typed.size, chamber_count)]
   @draft_event = :typed
 }
@@ -72,8 +72,8 @@ pub fn add_letter(letter: Str) { set_draft(spell(@draft) + letter) }
 pub fn erase_letter() { set_draft(spell(@draft[..max(@draft.size - 1, 0)])) }
 
 pub fn submit() {
-  if @attempt.has_arrived() { return }
-  from = @attempt.barge()
+  if @voyage.has_arrived() { return }
+  from = @voyage.barge()
   typed = Word.of(@draft) else return refuse()
   @session.play(typed) catch _ { return refuse() }
   save(has_new_word: true)
@@ -84,7 +84,7 @@ pub fn submit() {
 
 fn refuse() { @draft_event = :refused }
 
-pub live can_hint = not @attempt.has_arrived() and not @is_stranded
+pub live can_hint = not @voyage.has_arrived() and not @is_stranded
 
 pub fn take_hint() {
   best = @session.best_word() else return
@@ -147,9 +147,9 @@ fn settle() {
   @change_count += 1
   sail.stop()
   @is_filling = false
-  @shown_barge = @attempt.barge()
+  @shown_barge = @voyage.barge()
   set_draft("")
-  if not @attempt.has_arrived() { Window.focus("word") }
+  if not @voyage.has_arrived() { Window.focus("word") }
 }
 
 // If the player is quicker than the barge, it skips to where their last word left it.
@@ -160,7 +160,7 @@ action sail(from: Place) {
   @is_filling = true
   await sleep(fill_time)
   @is_filling = false
-  while @shown_barge < @attempt.barge() {
+  while @shown_barge < @voyage.barge() {
     @shown_barge += 1
     await sleep(sail_time)
   }

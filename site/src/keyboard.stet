@@ -4,7 +4,7 @@ import ./game
 import ./sketch { NextLetter, next_letters }
 import ./word { letter_of }
 
-live letters = next_letters(game.attempt, game.draft, game.session.chart.listed)
+live letters = next_letters(game.voyage, game.draft, game.session.chart.listed)
 
 // A press on a key puts the focus in the field, so that Enter plays the word. That may scroll the
 // page, so it waits for the release, or the key could move from under the pointer.

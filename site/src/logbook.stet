@@ -7,7 +7,7 @@ import ./route { Route }
 import ./stars { StarRow }
 
 pub view Briefing() {
-  posted = game.attempt.canal.posted
+  posted = game.voyage.canal.posted
 
   <section class="briefing">
     <h2>{game.puzzle.title}</h2>
@@ -19,13 +19,13 @@ pub view Briefing() {
 }
 
 pub view Logbook() {
-  is_fresh = game.attempt.moves.is_empty()
-  counted = if game.shows_reckoning { game.forecast } else { game.attempt.spent() }
+  is_fresh = game.voyage.moves.is_empty()
+  counted = if game.shows_reckoning { game.forecast } else { game.voyage.spent() }
 
   <section class="logbook" aria-label="Logbook">
     <dl class="figures">
-      <div><dt>"Spent"</dt><dd>"{game.attempt.spent()}"</dd></div>
-      <div><dt>"Left"</dt><dd>"{game.attempt.water_left()}"</dd></div>
+      <div><dt>"Spent"</dt><dd>"{game.voyage.spent()}"</dd></div>
+      <div><dt>"Left"</dt><dd>"{game.voyage.water_left()}"</dd></div>
       <div><dt>"Par"</dt><dd>"{game.par}"</dd></div>
       if game.shows_reckoning { <div><dt>"Forecast"</dt><dd>"{game.forecast}"</dd></div> }
     </dl>
@@ -47,7 +47,7 @@ pub view Logbook() {
       // The player can scroll back, and any change to the voyage returns to the newest word.
       <div class="words" follow={game.change_count}>
         <Route
-          voyage={game.attempt}
+          voyage={game.voyage}
           wastes={if game.shows_reckoning { game.wastes } else { [] }}
           is_editable={true}
           on.drop_word={game.drop_word(value)}
