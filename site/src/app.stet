@@ -48,12 +48,12 @@ view Picture() {
   <Scene
     canal={canal}
     word={word}
-    barge={game.shown_barge}
+    barge={game.shown_barge.place}
     water_left={game.voyage.water_left()}
     reservoir={game.voyage.reservoir}
   >
     <Preview canal={canal} word={word} barge={game.voyage.barge()} sketch={game.outlook}/>
-    if game.is_filling { <Pouring voyage={game.voyage}/> }
+    if game.shown_barge.is_filling { <Pouring voyage={game.voyage}/> }
     if game.is_moored { <Confetti/> }
   </Scene>
 }

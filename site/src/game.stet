@@ -2,15 +2,11 @@
 import storage
 import time
 import ./atlas { Puzzle }
-import ./canal { Place }
+import ./barge { drawn_barge }
 import ./pilot
 import ./saving
 import ./sketch { Draft, Sketch }
 import ./word { Word, chamber_count, levels_in, spell }
-
-// These match --fill-time and --sail-time in style.css.
-const fill_time = 800ms
-const sail_time = 450ms
 
 pub live saved = saving.archive(on.outside_change: follow_save())
 pub live bests = @saved.progress.bests
@@ -51,14 +47,13 @@ pub live outlook = Sketch.of(@voyage, @draft)
 pub type DraftEvent = typed | refused | hinted
 pub var draft_event = DraftEvent.typed
 
-// A move counts at once, but the barge on the screen takes a moment to catch up with it.
-pub var shown_barge: Place = @voyage.barge()
-pub var is_filling = false
-pub live is_moored = @voyage.has_arrived() and not sail.running
+pub live shown_barge = drawn_barge(@voyage.barge())
+pub live is_moored = @voyage.has_arrived() and not @shown_barge.is_moving
 
 // The barge on the screen never gets ahead of the real one, and always catches up.
-tested claim @shown_barge <= @voyage.barge()
-tested claim sail.running or (@shown_barge == @voyage.barge() and not @is_filling)
+tested claim @shown_barge.place <= @voyage.barge()
+tested claim @shown_barge.is_moving
+  or (@shown_barge.place == @voyage.barge() and not @shown_barge.is_filling)
 tested claim if @voyage.has_arrived() { @draft.is_empty() }
 
 pub fn set_draft(text: Str) {
@@ -79,7 +74,7 @@ pub fn submit() {
   save(has_new_word: true)
   @change_count += 1
   set_draft("")
-  sail(from)
+  @shown_barge.sail(from, @voyage.barge())
 }
 
 fn refuse() { @draft_event = :refused }
@@ -145,23 +140,7 @@ fn follow_save() {
 // Brings the screen straight to the voyage as it now stands, ready for a new word.
 fn settle() {
   @change_count += 1
-  sail.stop()
-  @is_filling = false
-  @shown_barge = @voyage.barge()
+  @shown_barge.skip_to(@voyage.barge())
   set_draft("")
   if not @voyage.has_arrived() { Window.focus("word") }
-}
-
-// If the player is quicker than the barge, it skips to where their last word left it.
-action sail(from: Place) {
-  restart if running
-
-  @shown_barge = from
-  @is_filling = true
-  await sleep(fill_time)
-  @is_filling = false
-  while @shown_barge < @voyage.barge() {
-    @shown_barge += 1
-    await sleep(sail_time)
-  }
 }
