@@ -36,7 +36,7 @@ view Page() {
     <Logbook/>
     if @is_picking { <Picker on.close={@is_picking = false}/> }
     if @is_helping { <Help on.close={@is_helping = false}/> }
-    if game.saved.is_warning { <SaveWarning on.dismiss={game.saved.dismiss_warning()}/> }
+    if game.archive.is_warning { <SaveWarning on.dismiss={game.archive.dismiss_warning()}/> }
     <toasts.ToastList/>
   </main>
 }

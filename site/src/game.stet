@@ -1,5 +1,4 @@
 // The canal that's being played, and the word that's being typed.
-import storage
 import time
 import ./atlas { Puzzle }
 import ./barge { drawn_barge }
@@ -8,16 +7,16 @@ import ./saving
 import ./sketch { Draft, Sketch }
 import ./word { Word, chamber_count, levels_in, spell }
 
-pub live saved = saving.archive(on.outside_change: follow_save())
-pub live bests = @saved.progress.bests
+pub live archive = saving.archive(on.outside_change: follow_save())
+pub live bests = @archive.progress.bests
 
 pub fn days_played_before(today: time.Date) -> List<time.Date> {
-  @saved.progress.days_played_before(today)
+  @archive.progress.days_played_before(today)
 }
 
-fn last_open() -> Puzzle { atlas.find(@saved.progress.current) else atlas.tour[0] }
+fn last_open() -> Puzzle { atlas.find(@archive.progress.current) else atlas.tour[0] }
 
-pub var session = @saved.progress.resume(last_open())
+pub var session = @archive.progress.resume(last_open())
 
 pub live puzzle = @session.puzzle
 pub live voyage = @session.voyage
@@ -26,16 +25,7 @@ pub live stars = @session.stars()
 pub live is_stranded = @session.is_stranded()
 pub live forecast = @session.forecast()
 pub live wastes = @session.wastes()
-
-// The switch has a slot of its own, so that using it never writes to the voyages and bests.
-live reckoning_switch = storage.slot("alphabet-canal-locks-reckoning", false, shows_notice: false)
-pub live wants_reckoning = @reckoning_switch.value
-pub live shows_reckoning = @wants_reckoning or @voyage.has_arrived() or @is_stranded
-
-pub fn switch_reckoning(is_on: Bool) {
-  @reckoning_switch.set(is_on)
-  if @reckoning_switch.has_failed { @saved.warn() }
-}
+pub live shows_reckoning = @archive.wants_reckoning or @voyage.has_arrived() or @is_stranded
 
 // How often the voyage has changed. Its length wouldn't do, since another may have as many words.
 pub var change_count = 0
@@ -71,7 +61,7 @@ pub fn submit() {
   from = @voyage.barge()
   typed = Word.of(@draft) else return refuse()
   @session.play(typed) catch _ { return refuse() }
-  save(has_new_word: true)
+  @archive.keep_new_word(@session)
   @change_count += 1
   set_draft("")
   @shown_barge.sail(from, @voyage.barge())
@@ -90,19 +80,19 @@ pub fn take_hint() {
 
 pub fn undo() {
   @session.undo()
-  save()
+  @archive.keep(@session)
   settle()
 }
 
 pub fn go_back(row: Size) {
   @session.go_back(row)
-  save()
+  @archive.keep(@session)
   settle()
 }
 
 pub fn drop_word(row: Size) {
   @session.drop_word(row)
-  save()
+  @archive.keep(@session)
   settle()
 }
 
@@ -112,28 +102,26 @@ var plays_when_wiped = 0
 
 pub fn start_over() {
   @session.start_over()
-  save()
-  @plays_when_wiped = @saved.plays_on(@puzzle.id)
+  @archive.keep(@session)
+  @plays_when_wiped = @archive.plays_on(@puzzle.id)
   settle()
 }
 
 pub fn open(chosen: Puzzle) {
-  @session = @saved.progress.resume(chosen)
-  save()
+  @session = @archive.progress.resume(chosen)
+  @archive.keep(@session)
   settle()
 }
-
-fn save(has_new_word: Bool = false) { @saved.keep(@session, has_new_word) }
 
 // A save replaces all of a canal's words, so this tab has to take up what another has played there.
 // What a killed browser had lost comes a moment after the page opens, and may be on another canal.
 fn follow_save() {
-  is_played_since = @saved.plays_on(@puzzle.id) != @plays_when_wiped
+  is_played_since = @archive.plays_on(@puzzle.id) != @plays_when_wiped
   if @can_bring_back and is_played_since { @session.forget_wiped() }
 
-  shown = if @saved.predates_page and @change_count == 0 { last_open() } else { @puzzle }
-  if shown.id == @puzzle.id and @saved.progress.has_words_of(@session) { return }
-  @session = @saved.progress.resume(shown)
+  shown = if @archive.predates_page and @change_count == 0 { last_open() } else { @puzzle }
+  if shown.id == @puzzle.id and @archive.progress.has_words_of(@session) { return }
+  @session = @archive.progress.resume(shown)
   settle()
 }
 

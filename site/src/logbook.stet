@@ -79,9 +79,9 @@ view ReckoningSwitch() {
     <input
       type="checkbox"
       role="switch"
-      checked={game.wants_reckoning}
+      checked={game.archive.wants_reckoning}
       on.change={
-        game.switch_reckoning(checked)
+        game.archive.switch_reckoning(checked)
         return_to_word()
       }
     />

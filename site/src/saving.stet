@@ -1,10 +1,12 @@
-// How the voyages and bests reach the browser's storage, and what's done when they can't.
+// How the voyages, the bests and the Reckoning switch reach the browser's storage, and what's done
+// when they can't.
 import json { Json }
 import storage
 import ./progress { Progress }
 import ./session { Session }
 
-const key = "alphabet-canal-locks"
+const save_key = "alphabet-canal-locks"
+const switch_key = "alphabet-canal-locks-reckoning"
 
 // This is kept in the area `:unsent`, which outlasts a browser that's killed.
 data Save {
@@ -18,73 +20,117 @@ data Save {
 
 Save is Json { is_saved = true }
 
-// This doesn't save through a `storage.slot`. Once a slot's save has failed, it no longer hears
-// other tabs, so it could only save again by overwriting their work.
+// All that's kept in the browser. `on.outside_change` runs when a save turns up that this tab
+// didn't make.
 pub helper archive(on.outside_change) {
   var opened_at = Clock.now()
-  var found = read()
 
-  // Earlier versions saved here. It's only read, since a write as the page opens could replace what
-  // a killed browser has yet to get back.
-  live older = storage.slot(key, Progress(), on.outside_change: hear_older())
+  // The player's progress is three layers, each laid over the one before it. At the bottom is what
+  // earlier versions saved. It's only read, since a write as the page opens could replace what a
+  // killed browser has yet to get back.
+  live legacy_layer = storage.slot(save_key, Progress(), on.outside_change: hear_legacy())
 
-  // What this tab has changed and failed to save. It's none if the last save worked.
-  var unsaved: Progress? = none
+  // Over that is the newest save from any tab. It isn't a `storage.slot`, since once a slot's save
+  // has failed it no longer hears other tabs, and could only save again by overwriting their work.
+  var saved_layer = read()
 
-  pub live progress = if @unsaved is some(unsaved) { stored().overlaid(unsaved) } else { stored() }
-  pub var is_warning = false
+  // On top is what this tab has changed and failed to save. It's none if the last save worked.
+  var unsaved_layer: Progress? = none
 
-  // A save that turns up, but was made before this page opened, is what a killed browser had lost.
-  pub live predates_page = @found is some(save) and save.at < @opened_at
+  pub live progress = unsaved_over(saved_over_legacy())
 
-  live other_tabs = storage.watch(key, on.outside_change: hear())
-
-  fn stored() -> Progress {
-    if @found is some(save) { @older.value.overlaid(save.progress) } else { @older.value }
+  fn saved_over_legacy() -> Progress {
+    save = @saved_layer else return @legacy_layer.value
+    @legacy_layer.value.overlaid(save.progress)
   }
 
-  pub fn plays_on(id: Str) -> Int { @found?.plays.get(id) else 0 }
+  fn unsaved_over(take stored: Progress) -> Progress {
+    if @unsaved_layer is some(unsaved) { stored.overlaid(unsaved) } else { stored }
+  }
+
+  // Nothing reads this, but a watch only listens for as long as a `live` holds it. Without it, this
+  // tab wouldn't hear of another's saves, or of what a killed browser gets back.
+  live listener = storage.watch(save_key, on.outside_change: hear_save())
 
   // If the save has gone or can't be read, there's nothing to follow.
-  fn hear() {
-    @found = read()
-    if @found is not none { on.outside_change() }
+  fn hear_save() {
+    @saved_layer = read()
+    if @saved_layer is not none { on.outside_change() }
   }
 
-  fn hear_older() {
-    if @older.found is not none { on.outside_change() }
+  fn hear_legacy() {
+    if @legacy_layer.found is not none { on.outside_change() }
   }
+
+  // A save that turns up, but was made before this page opened, is what a killed browser had lost.
+  pub live predates_page = @saved_layer is some(save) and save.at < @opened_at
+
+  pub fn plays_on(id: Str) -> Int { @saved_layer?.plays.get(id) else 0 }
 
   // Saves the session, and all that earlier saves failed to, on top of what any tab has saved.
-  pub fn keep(session: Session, has_new_word: Bool) {
-    @found = read()
-    if @found is none { set_aside_damaged() }
-    var wanted = copy @progress
-    wanted.record(session)
-    var save = Save { progress: wanted, at: Clock.now(), plays: @found?.plays else Map() }
-    if has_new_word { save.plays.get_or_insert(session.puzzle.id, 0) += 1 }
-    if Storage.set(:unsent, key, json.encode(save)) {
-      @found = save
-      @unsaved = none
+  pub fn keep(session: Session) {
+    read_before_writing()
+    write(save_with(session))
+  }
+
+  // The same, for a session in which a word has just been played.
+  pub fn keep_new_word(session: Session) {
+    read_before_writing()
+    var save = save_with(session)
+    save.plays.get_or_insert(session.puzzle.id, 0) += 1
+    write(save)
+  }
+
+  // Another tab may have saved so lately that this one hasn't heard.
+  fn read_before_writing() {
+    @saved_layer = read()
+    if @saved_layer is none { set_aside_damaged() }
+  }
+
+  fn save_with(session: Session) -> Save {
+    var recorded = copy @progress
+    recorded.record(session)
+    Save { progress: recorded, at: Clock.now(), plays: @saved_layer?.plays else Map() }
+  }
+
+  fn write(take save: Save) {
+    if Storage.set(:unsent, save_key, json.encode(save)) {
+      @saved_layer = save
+      @unsaved_layer = none
       @is_warning = false
     } else {
-      if @unsaved is none or wanted.bests != @progress.bests { warn() }
-      @unsaved = wanted.changes_from(stored())
+      hold_back(save.progress)
     }
   }
 
-  pub fn warn() { @is_warning = true }
+  // The notice comes for the first save that fails, and after that only for a new best.
+  fn hold_back(refused: Progress) {
+    if @unsaved_layer is none or refused.bests != @progress.bests { @is_warning = true }
+    @unsaved_layer = refused.changes_from(saved_over_legacy())
+  }
+
+  // The switch has a slot of its own, so that using it never writes to the voyages and bests.
+  live reckoning_switch = storage.slot(switch_key, false, shows_notice: false)
+  pub live wants_reckoning = @reckoning_switch.value
+
+  pub fn switch_reckoning(is_on: Bool) {
+    @reckoning_switch.set(is_on)
+    if @reckoning_switch.has_failed { @is_warning = true }
+  }
+
+  // Whether the notice of a failed save is showing.
+  pub var is_warning = false
 
   pub fn dismiss_warning() { @is_warning = false }
 }
 
-fn read() -> Save? { json.try_decode<Save>(try Storage.get(:unsent, key)) }
+fn read() -> Save? { json.try_decode<Save>(try Storage.get(:unsent, save_key)) }
 
 // A save that can't be read is copied before it's replaced, if there's room, so that someone could
 // mend it.
 fn set_aside_damaged() {
-  damaged = Storage.get(:unsent, key) else return
-  _ = Storage.set(:unsent, "{key}.unread", damaged)
+  damaged = Storage.get(:unsent, save_key) else return
+  _ = Storage.set(:unsent, "{save_key}.unread", damaged)
 }
 
 pub view SaveWarning(on.dismiss) {
