@@ -1,22 +1,21 @@
-// The canal that's being played, and the word that's being typed.
+// The canal that's being played, the word that's being typed, and what each control does to them.
 import time
 import ./atlas { Puzzle }
 import ./barge { drawn_barge }
+import ./following
 import ./pilot
 import ./saving
 import ./sketch { Draft, Sketch }
 import ./word { Word, chamber_count, levels_in, spell }
 
-pub live archive = saving.archive(on.outside_change: follow_save())
+pub live archive = saving.archive(on.word_elsewhere: end_offer(), on.outside_change: follow_save())
 pub live bests = @archive.progress.bests
 
 pub fn days_played_before(today: time.Date) -> List<time.Date> {
   @archive.progress.days_played_before(today)
 }
 
-fn last_open() -> Puzzle { atlas.find(@archive.progress.current) else atlas.tour[0] }
-
-pub var session = @archive.progress.resume(last_open())
+pub var session = @archive.progress.resume(@archive.progress.last_open())
 
 pub live puzzle = @session.puzzle
 pub live voyage = @session.voyage
@@ -27,8 +26,17 @@ pub live forecast = @session.forecast()
 pub live wastes = @session.wastes()
 pub live shows_reckoning = @archive.wants_reckoning or @voyage.has_arrived() or @is_stranded
 
-// How often the voyage has changed. Its length wouldn't do, since another may have as many words.
+// The logbook scrolls to its newest word whenever this goes up. The voyage's length wouldn't do,
+// since another voyage may have as many words.
 pub var change_count = 0
+
+// Until the voyage changes, the page may go back to the canal that a killed browser had open.
+var is_as_opened = true
+
+fn note_change() {
+  @change_count += 1
+  @is_as_opened = false
+}
 
 pub var draft: Draft = []
 pub live outlook = Sketch.of(@voyage, @draft)
@@ -62,7 +70,7 @@ pub fn submit() {
   typed = Word.of(@draft) else return refuse()
   @session.play(typed) catch _ { return refuse() }
   @archive.keep_new_word(@session)
-  @change_count += 1
+  note_change()
   set_draft("")
   @shown_barge.sail(from, @voyage.barge())
 }
@@ -96,15 +104,19 @@ pub fn drop_word(row: Size) {
   settle()
 }
 
-// Undo can bring the voyage back, until any tab plays a word on this canal.
-pub live can_bring_back = @session.wiped is not none
-var plays_when_wiped = 0
-
 pub fn start_over() {
   @session.start_over()
   @archive.keep(@session)
-  @plays_when_wiped = @archive.plays_on(@puzzle.id)
   settle()
+}
+
+// After starting over, Undo offers to bring the voyage back. The offer is part of the session, so
+// it ends when a word is played here, and when a choice of canal or a reload makes a new session.
+// `end_offer` ends it when another tab plays a word on this canal.
+pub live can_bring_back = @session.wiped is not none
+
+fn end_offer() {
+  if @can_bring_back { @session.forget_wiped() }
 }
 
 pub fn open(chosen: Puzzle) {
@@ -113,21 +125,16 @@ pub fn open(chosen: Puzzle) {
   settle()
 }
 
-// A save replaces all of a canal's words, so this tab has to take up what another has played there.
-// What a killed browser had lost comes a moment after the page opens, and may be on another canal.
 fn follow_save() {
-  is_played_since = @archive.plays_on(@puzzle.id) != @plays_when_wiped
-  if @can_bring_back and is_played_since { @session.forget_wiped() }
-
-  shown = if @archive.predates_page and @change_count == 0 { last_open() } else { @puzzle }
-  if shown.id == @puzzle.id and @archive.progress.has_words_of(@session) { return }
-  @session = @archive.progress.resume(shown)
+  is_recovering = @archive.predates_page and @is_as_opened
+  followed = following.canal_to_resume(@archive.progress, @session, is_recovering) else return
+  @session = @archive.progress.resume(followed)
   settle()
 }
 
 // Brings the screen straight to the voyage as it now stands, ready for a new word.
 fn settle() {
-  @change_count += 1
+  note_change()
   @shown_barge.skip_to(@voyage.barge())
   set_draft("")
   if not @voyage.has_arrived() { Window.focus("word") }

@@ -141,6 +141,9 @@ pub fn Progress.days_played_before(self, today: time.Date) -> List<time.Date> {
 // Opening a canal saves an empty list of words, which doesn't count.
 fn Progress.is_played(self, id: Str) -> Bool { @bests.has(id) or not @words_on(id).is_empty() }
 
+// The canal that was open at the last move, or else the first.
+pub fn Progress.last_open(self) -> Puzzle { atlas.find(@current) else atlas.tour[0] }
+
 // Plays the saved words again, up to the first one that's refused. What comes back is a Session, so
 // no saved words can get round the rules.
 pub fn Progress.resume(self, puzzle: Puzzle) -> Session {

@@ -21,8 +21,9 @@ data Save {
 Save is Json { is_saved = true }
 
 // All that's kept in the browser. `on.outside_change` runs when a save turns up that this tab
-// didn't make.
-pub helper archive(on.outside_change) {
+// didn't make. `on.word_elsewhere` runs just before it, if another tab has played a word on the
+// canal of this tab's last move since that move.
+pub helper archive(on.word_elsewhere, on.outside_change) {
   var opened_at = Clock.now()
 
   // The player's progress is three layers, each laid over the one before it. At the bottom is what
@@ -55,17 +56,25 @@ pub helper archive(on.outside_change) {
   // If the save has gone or can't be read, there's nothing to follow.
   fn hear_save() {
     @saved_layer = read()
-    if @saved_layer is not none { on.outside_change() }
+    if @saved_layer is not none { announce() }
   }
 
   fn hear_legacy() {
-    if @legacy_layer.found is not none { on.outside_change() }
+    if @legacy_layer.found is not none { announce() }
   }
+
+  // The canal of this tab's last move, and how many words had been played on it by then.
+  var last_move: (Text, Int)? = none
+
+  fn announce() {
+    if @last_move is some((id, plays)) and plays_on(id) != plays { on.word_elsewhere() }
+    on.outside_change()
+  }
+
+  fn plays_on(id: Str) -> Int { @saved_layer?.plays.get(id) else 0 }
 
   // A save that turns up, but was made before this page opened, is what a killed browser had lost.
   pub live predates_page = @saved_layer is some(save) and save.at < @opened_at
-
-  pub fn plays_on(id: Str) -> Int { @saved_layer?.plays.get(id) else 0 }
 
   // Saves the session, and all that earlier saves failed to, on top of what any tab has saved.
   pub fn keep(session: Session) {
@@ -94,6 +103,7 @@ pub helper archive(on.outside_change) {
   }
 
   fn write(take save: Save) {
+    id = save.progress.current
     if Storage.set(:unsent, save_key, json.encode(save)) {
       @saved_layer = save
       @unsaved_layer = none
@@ -101,6 +111,8 @@ pub helper archive(on.outside_change) {
     } else {
       hold_back(save.progress)
     }
+
+    @last_move = (id, plays_on(id))
   }
 
   // The notice comes for the first save that fails, and after that only for a new best.
