@@ -76,8 +76,8 @@ STATES = {"good", "bad"} | {
     for name in re.findall(r"class\.([\w-]+)=", file.read_text())
 }
 
-# These needn't show: words say the same, or they're a movement or a layout.
-EXCUSED = {"free", "thrifty", "good", "refused", "two-line"}
+# These needn't show: words say the same, or they're a movement.
+EXCUSED = {"free", "thrifty", "good", "refused"}
 
 
 def is_plain_to_see(tab, selector, toggle):

@@ -2,8 +2,8 @@
 import browser
 import icons { Icon }
 import ./game
+import ./played { PlayedWords }
 import ./rating { water_limit }
-import ./route { Route }
 import ./stars { StarRow }
 
 pub view Briefing() {
@@ -45,15 +45,7 @@ pub view Logbook() {
       </div>
     } else {
       // The player can scroll back, and any change to the voyage returns to the newest word.
-      <div class="words" follow={game.change_count}>
-        <Route
-          voyage={game.voyage}
-          wastes={if game.shows_reckoning { game.wastes } else { [] }}
-          is_editable={true}
-          on.drop_word={game.drop_word(value)}
-          on.go_back={game.go_back(value)}
-        />
-      </div>
+      <div class="words" follow={game.change_count}><PlayedWords/></div>
     }
     <div class="actions">
       <button disabled={not game.can_hint} on.click={game.take_hint()}>
