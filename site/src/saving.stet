@@ -103,7 +103,7 @@ pub helper archive(on.word_elsewhere, on.outside_change) {
   }
 
   fn write(take save: Save) {
-    id = save.progress.current
+    id = copy save.progress.current
     if Storage.set(:unsent, save_key, json.encode(save)) {
       @saved_layer = save
       @unsaved_layer = none
