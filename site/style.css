@@ -15,6 +15,13 @@
   --thirsty: light-dark(#9a5200, #ffc266);
   --bad: light-dark(#b02a21, #ff9d92);
 
+  /* A gate's sign, in the picture, between the tiles and beside the posted difference. */
+  --sign-open: #9be3ae;
+  --sign-open-rim: #1f7a4d;
+  --sign-shut: #fffaf0;
+  --sign-shut-rim: #c8372d;
+  --sign-text: #2a1a0e;
+
   --fill-time: 800ms;
   --sail-time: 450ms;
 }

@@ -32,7 +32,8 @@ h1 { margin: 0 auto 0 0; font-size: 1.45rem }
 }
 
 /* A phone on its side has the keys beside the picture, which is as large as leaves room for the
-   word under it. The parts' own sheets have the same query. */
+   word under it. A query can't be given a name, so this one is repeated in arrival.css, entry.css,
+   keyboard.css and logbook.css. Change all five together. */
 @media (min-width: 35rem) and (max-width: 60rem) and (max-height: 30rem) {
   main { grid-template: "briefing header" 3rem "board board" "logbook logbook" / minmax(0, 1fr) auto; gap: 0 0.75rem }
   header { min-height: 0 }

@@ -22,6 +22,7 @@ h3 { margin: 0 0 0.4rem; font-size: 1rem }
 
 .choices { display: grid; gap: 0.4rem; width: 11.5rem }
 
+/* A phone on its side. This repeats the query in app.css, and has to match it. */
 @media (min-width: 35rem) and (max-width: 60rem) and (max-height: 30rem) {
   .arrival { grid-area: 1 / 2 / -1; gap: 0.4rem; padding: 0.4rem }
   .verdict { gap: 0.1rem; font-size: 0.85rem; line-height: 1.3 }

@@ -46,16 +46,16 @@
   place-items: center;
   width: 1.75rem;
   height: 1.75rem;
-  border: 3px solid #c8372d;
+  border: 3px solid var(--sign-shut-rim);
   border-radius: 50%;
-  background: #fffaf0;
-  color: #2a1a0e;
+  background: var(--sign-shut);
+  color: var(--sign-text);
   font-size: 0.8rem;
   font-weight: 700;
   line-height: 1;
 }
 
-.gap.open { border: 2px solid #1f7a4d; background: #9be3ae }
+.gap.open { border: 2px solid var(--sign-open-rim); background: var(--sign-open) }
 .gap.passed { opacity: 0.3; filter: grayscale(1) }
 
 .cost { margin: 0; text-align: center; font-size: 0.8rem; color: var(--muted-foreground) }
@@ -87,6 +87,7 @@
   .remark { display: grid; align-content: center; min-height: 2.6em; font-size: 0.9rem; line-height: 1.3 }
 }
 
+/* A phone on its side. This repeats the query in app.css, and has to match it. */
 @media (min-width: 35rem) and (max-width: 60rem) and (max-height: 30rem) {
   .entry { grid-area: entry; container-type: inline-size; margin: 1.25rem 0 0.3rem }
   .remark { grid-area: remark; display: grid; align-content: center; min-height: 3.9em; margin: 0.2rem 0.4rem; font-size: 0.85rem; line-height: 1.3 }

@@ -33,6 +33,7 @@
   .erase { grid-column: auto }
 }
 
+/* A phone on its side. This repeats the query in app.css, and has to match it. */
 @media (min-width: 35rem) and (max-width: 60rem) and (max-height: 30rem) {
   .keyboard { grid-area: keys; grid-template-columns: repeat(7, minmax(0, 1fr)); padding: 0 0.4rem 0.4rem }
   .key { height: auto; min-height: 2.4rem }

@@ -10,10 +10,10 @@ p { margin: 0 }
   place-items: center;
   width: 3rem;
   height: 3rem;
-  border: 3px solid #1f7a4d;
+  border: 3px solid var(--sign-open-rim);
   border-radius: 50%;
-  background: #9be3ae;
-  color: #2a1a0e;
+  background: var(--sign-open);
+  color: var(--sign-text);
   font-size: 1.25rem;
 }
 
@@ -70,6 +70,7 @@ h3 { margin: 0 0 0.5rem; font-size: 1rem }
   .sign { width: 2.4rem; height: 2.4rem; font-size: 1rem }
 }
 
+/* A phone on its side. This repeats the query in app.css, and has to match it. */
 @media (min-width: 35rem) and (max-width: 60rem) and (max-height: 30rem) {
   .briefing { gap: 0.75rem; padding-block: 0 }
   .posted { justify-self: start }

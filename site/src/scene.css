@@ -56,9 +56,9 @@
 .post { fill: var(--iron) }
 
 .signal { translate: 0 -32px }
-.signal circle { fill: #fffaf0; stroke: #c8372d; stroke-width: 4 }
-.signal text { font-size: 17px; fill: #2a1a0e }
-.open .signal circle { fill: #9be3ae; stroke: #1f7a4d; stroke-width: 2 }
+.signal circle { fill: var(--sign-shut); stroke: var(--sign-shut-rim); stroke-width: 4 }
+.signal text { font-size: 17px; fill: var(--sign-text) }
+.open .signal circle { fill: var(--sign-open); stroke: var(--sign-open-rim); stroke-width: 2 }
 
 /* On a phone the small print goes, and the signs grow. */
 @container (max-width: 36rem) {
