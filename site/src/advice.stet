@@ -25,6 +25,8 @@ pub fn on_starting_over() -> Advice {
   Advice { tone: :plain, text: "Back at the start. Undo brings back your whole voyage." }
 }
 
+pub fn on_short_word() -> Advice { Advice { tone: :bad, text: "A word needs five letters." } }
+
 pub fn on_hint(start: [Level]) -> Advice {
   Advice {
     tone: :plain,

@@ -12,7 +12,7 @@ fn current_remark() -> Advice {
   }
 
   match game.draft_event {
-    :refused => Advice { tone: :bad, text: "A word needs five letters." }
+    :refused => advice.on_short_word()
     :hinted => advice.on_hint(game.draft)
     :typed if game.is_stranded => advice.on_stranding(game.voyage)
     :typed if game.can_bring_back and game.draft.is_empty() => advice.on_starting_over()

@@ -50,6 +50,8 @@ pub fn steps_raised(from: Level, to: Level) -> Level {
   max(to - from, 0)
 }
 
+// This is written out so that the prover can see its five terms. With a loop, `no_word_beats` isn't
+// proved, and surveying a canal is slower.
 pub fn water_between(from: Word, to: Word) -> Water {
   steps_raised(from.levels[0], to.levels[0])
     + steps_raised(from.levels[1], to.levels[1])
