@@ -1,16 +1,9 @@
-import ./canal { Canal }
 import ./lexicon { known }
-import ./word { levels_in }
+import ./samples { canal_of, chart_of, water_flight }
 
 // The barge waits at the first gate that the word leaves shut.
 fn told(river: Str, word: Str, summit: Str) -> Text {
-  flight = Canal {
-    river_level: levels_in(river)[0],
-    first_word: known(word),
-    summit_level: levels_in(summit)[0],
-    posted: 2,
-  }
-
+  flight = canal_of(river, word, summit, 2)
   on_position(Voyage(flight, 0)).text.replace("To open the next gate, spell a word ", "")
 }
 
@@ -26,11 +19,9 @@ test told {
   "M", "mmmmm", "O" => "The last gate is open."
 }
 
-// The river is at C and the summit at T, and there are 30 steps of water.
+// There are 30 steps of water.
 fn verdict(text: Str) -> (Tone, Text) {
-  flight = Canal { river_level: 2, first_word: known("water"), summit_level: 19, posted: 3 }
-  chart = Chart.survey(flight, lexicon.words) else panic("no way through")
-  said = on_word(chart, Voyage(flight, 30), known(text))
+  said = on_word(chart_of(water_flight), Voyage(water_flight, 30), known(text))
   (said.tone, said.text)
 }
 

@@ -1,22 +1,16 @@
-import ./canal { Canal }
 import ./lexicon { known, words }
+import ./samples { chart_of, heron_stairs }
 import ./word { levels_in, spell }
 
-// The river is at O and the summit at V.
-fn heronry() -> Chart {
-  flight = Canal { river_level: 14, first_word: known("heron"), summit_level: 21, posted: 2 }
-  Chart.survey(flight, words) else panic("no way through")
-}
-
 test "the cheapest voyage is sailed word by word" {
-  moves = cheapest_voyage(heronry()).moves
+  moves = cheapest_voyage(chart_of(heron_stairs)).moves
   expect moves.map(move => move.word.text()) == ["MELON", "FELON", "BEGIN", "BEBOP", "ABBOT"]
   expect moves.map(move => Int(move.water)) == [5, 0, 0, 8, 4]
 }
 
 test "a voyage is stranded once it has wasted more than the spare water" {
   // NEEDS draws 6 + 5, and opens the first gate.
-  chart = heronry()
+  chart = chart_of(heron_stairs)
   var wasteful = launch(chart, 99)
   wasteful.play(known("needs"), words)
   waste = finish(chart, wasteful).spent() - 17

@@ -1,26 +1,17 @@
 import ./atlas
-import ./lexicon { known }
+import ./samples { sailed }
 
 // The first canal's par is 11. Three stars go up to 21, and two up to 31.
-fn sailed(texts: List<Text>) -> Session {
-  var session = Session(atlas.tour[0])
-  for text in texts {
-    session.play(known(text)) catch _ { panic("a word was refused") }
-  }
-
-  session
-}
-
 test "a best is the water and the stars of the cheapest voyage that arrived" {
   var progress = Progress()
-  progress.record(sailed(["decaf"]))
+  progress.record(sailed("decaf"))
   expect progress.bests.is_empty()
-  progress.record(sailed(["decaf", "abbot"]))
+  progress.record(sailed("decaf abbot"))
   expect progress.bests.get("first_lift") == Best { spent: 33, stars: 1 }
-  progress.record(sailed(["field", "faced", "cabal"]))
+  progress.record(sailed("field faced cabal"))
   expect progress.bests.get("first_lift") == Best { spent: 30, stars: 2 }
-  progress.record(sailed(["decaf", "abbot"]))
-  progress.record(sailed([]))
+  progress.record(sailed("decaf abbot"))
+  progress.record(sailed(""))
   expect progress.bests.get("first_lift") == Best { spent: 30, stars: 2 }
 }
 
@@ -28,7 +19,7 @@ test "a best is the water and the stars of the cheapest voyage that arrived" {
 test "what's saved keeps its form" {
   text = `{"current":"first_lift","words":{"first_lift":["DECAF","CABAL"]},"bests":{"first_lift":{"spent":11,"stars":3}}}`
   var progress = Progress()
-  progress.record(sailed(["decaf", "cabal"]))
+  progress.record(sailed("decaf cabal"))
   expect json.encode(progress) == text and json.try_decode<Progress>(text) == progress
 }
 
@@ -51,7 +42,7 @@ test resumed_from {
 
 test "one canal's words aren't resumed on another" {
   var progress = Progress()
-  progress.record(sailed(["decaf"]))
+  progress.record(sailed("decaf"))
   expect progress.resume(atlas.tour[0]).voyage.moves.size == 1
   expect progress.resume(atlas.tour[1]).voyage.moves.is_empty()
 }

@@ -1,16 +1,10 @@
-import ./atlas
 import ./canal { Canal }
-import ./helpers { slow_water_needed }
-import ./lexicon { known }
-import ./session { Session }
+import ./plain_search { slow_water_needed }
+import ./samples { sailed }
 import ./word { Word }
 
 fn reckoned(id: Str, texts: Str) -> (Int, List<Int>) {
-  var session = Session(atlas.find(id) else panic("no such canal"))
-  for text in texts.words() {
-    session.play(known(text)) catch _ { panic("a word was refused") }
-  }
-
+  session = sailed(texts, id: id)
   (session.forecast(), session.wastes())
 }
 

@@ -1,5 +1,6 @@
 import ./atlas
 import ./lexicon { known }
+import ./samples { sailed }
 import ./voyage { Refusal }
 
 test "every canal of the tour can be sailed on par by its hints, with all of its spare left" {
@@ -12,8 +13,7 @@ test "every canal of the tour can be sailed on par by its hints, with all of its
 }
 
 test "a stranded voyage gets no hint, and starting over refills its reservoir" {
-  var session = Session(atlas.tour[0])
-  for text in ["decaf", "drove"] { session.play(known(text)) }
+  var session = sailed("decaf drove")
   expect session.is_stranded() and session.best_word() is none
   expect session.play(known("trust")) fails Refusal.too_thirsty
   session.undo()

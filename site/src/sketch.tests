@@ -1,11 +1,7 @@
-import ./canal { Canal }
-import ./lexicon { known }
+import ./samples { first_lift }
 import ./word { levels_in }
 
-// The river is at J and the summit at R.
-const flight = Canal { river_level: 9, first_word: known("canal"), summit_level: 17, posted: 6 }
-
-fn sketch(text: Str) -> Sketch { Sketch.of(Voyage(flight, 50), levels_in(text)) }
+fn sketch(text: Str) -> Sketch { Sketch.of(Voyage(first_lift, 50), levels_in(text)) }
 
 expect sketch("").water == 0 and sketch("").barge == 0 and not sketch("").settles(0)
 expect sketch("de").water == 1 + 4 and sketch("de").word.text() == "DENAL"

@@ -1,10 +1,8 @@
 import ./lexicon { known, words }
-
-// The river is at C and the summit at T.
-const flight = Canal { river_level: 2, first_word: known("water"), summit_level: 19, posted: 3 }
+import ./samples { sailed, water_flight }
 
 test "a voyage pays for what it raises, and sails as far as each word allows" {
-  var voyage = Voyage(flight, 40)
+  var voyage = Voyage(water_flight, 40)
   voyage.play(known("first"), words)
   expect voyage.barge() == 2 and voyage.spent() == 8 + 14 + 2
   voyage.play(known("abbey"), words)
@@ -15,20 +13,20 @@ test "a voyage pays for what it raises, and sails as far as each word allows" {
 }
 
 test "a word may take the very last of the water, but no more" {
-  var exact = Voyage(flight, 24), short = Voyage(flight, 23)
+  var exact = Voyage(water_flight, 24), short = Voyage(water_flight, 23)
   exact.play(known("first"), words)
   expect exact.water_left() == 0
   expect short.play(known("first"), words) fails Refusal.too_thirsty
 }
 
 test "lowering is free even from an empty reservoir, and refunds nothing" {
-  var voyage = Voyage(flight, 0)
+  var voyage = Voyage(water_flight, 0)
   voyage.play(known("faded"), words)
   expect voyage.water_left() == 0 and voyage.barge() == 1
 }
 
 test "a word has to be listed and new, and nothing is played after the summit" {
-  var voyage = Voyage(flight, 99)
+  var voyage = Voyage(water_flight, 99)
   expect voyage.play(known("aaaaa"), words) fails Refusal.unlisted
   expect voyage.play(known("water"), words) fails Refusal.unchanged
   voyage.play(known("deeds"), words)
@@ -38,16 +36,16 @@ test "a word has to be listed and new, and nothing is played after the summit" {
 }
 
 test "undo puts everything back, and does nothing at the start" {
-  var voyage = Voyage(flight, 40)
+  var voyage = Voyage(water_flight, 40)
   voyage.play(known("first"), words)
   voyage.undo()
-  expect voyage == Voyage(flight, 40)
+  expect voyage == Voyage(water_flight, 40)
   voyage.undo()
-  expect voyage == Voyage(flight, 40)
+  expect voyage == Voyage(water_flight, 40)
 }
 
 test "going back gives the voyage from before that word, as that many undos do" {
-  var voyage = Voyage(flight, 199), before = List<Voyage>()
+  var voyage = Voyage(water_flight, 199), before = List<Voyage>()
   for text in ["faded", "water", "faded", "deeds", "first"] {
     before.push(voyage)
     voyage.play(known(text), words)
@@ -61,15 +59,6 @@ test "going back gives the voyage from before that word, as that many undos do" 
   expect voyage == before[row] and voyage == undone
 }
 
-// The river is at J and the summit at R.
-const first_lift = Canal { river_level: 9, first_word: known("canal"), summit_level: 17, posted: 6 }
-
-fn sailed(texts: Str) -> Voyage {
-  var voyage = Voyage(first_lift, 51)
-  for text in texts.words() { voyage.play(known(text), words) }
-  voyage
-}
-
 test "after a drop, the next word draws what it raises from the word now before it" {
   // CAMEL draws 4 each time. Without it, FIELD draws 4 more, and BANAL draws 1 less.
   (texts, spent, shorter, spent_after) = each(
@@ -78,10 +67,10 @@ test "after a drop, the next word draws what it raises from the word now before 
     ("camel field faced", 22, "field faced", 22),
     ("camel banal", 5, "banal", 0),
   )
-  var voyage = sailed(texts)
+  var voyage = sailed(texts).voyage
   expect voyage.spent() == spent
   voyage.drop_word(0)
-  expect voyage == sailed(shorter) and voyage.spent() == spent_after
+  expect voyage == sailed(shorter).voyage and voyage.spent() == spent_after
 }
 
 test "a word that only put the levels back goes with the one that's dropped" {
@@ -91,9 +80,9 @@ test "a word that only put the levels back goes with the one that's dropped" {
     ("faced faded faced faded faced", 1, "faced faded faced"),
     ("decaf beach decaf cabal", 1, "decaf cabal"),
   )
-  var voyage = sailed(texts)
+  var voyage = sailed(texts).voyage
   voyage.drop_word(row)
-  expect voyage == sailed(shorter)
+  expect voyage == sailed(shorter).voyage
 }
 
 // So few words that a voyage often comes back to one.
