@@ -1,9 +1,9 @@
 // The first canal begins at CANAL. Its par is 11, and it has 40 to spare.
 import test_tabs { css, open_tab, wait }
 import ./helpers {
-  barge_is_at, bests, choose, draft, figures, levels, logged, open_with, play, remark,
-  save_elsewhere, stars, wasted,
+  barge_is_at, bests, choose, draft, figures, levels, logged, play, remark, stars, wasted,
 }
+import ./save_helpers { Saved, on_first_lift, open_with, save_elsewhere }
 
 with test_tabs
 
@@ -91,7 +91,7 @@ test "a star isn't struck out until its limit has been passed" {
 
 test "over par, the verdict names the worst word, and a retry from it can finish on par" {
   set_time_limit(120s)
-  tab = open_with(`{"current":"otter_holt"}`)
+  tab = open_with(Saved { current: "otter_holt" })
   play(tab, "hedge")
   expect figures(tab) == "2 40 10" and wasted(tab) == ""
   play(tab, "abbey")
@@ -145,16 +145,16 @@ test "of two words that wasted as much, the retry is from the earlier" {
 }
 
 test "a word that was played twice is retried from the row where it wasted the most" {
-  tab = open_with(`{"words":{"first_lift":["BANAL","CABAL","BANAL","FACED","CABAL"]}}`)
+  tab = open_with(on_first_lift("BANAL CABAL BANAL FACED CABAL"))
   expect tab.is_visible("BANAL wasted the most: 12.")
   tab.click("Retry from BANAL")
   expect logged(tab) == ["BANAL", "CABAL"]
 }
 
 test "a verdict over par gives way to another tab's shorter voyage" {
-  tab = open_with(`{"words":{"first_lift":["BANAL","CABAL","BANAL","FACED","CABAL"]}}`)
-  save_elsewhere(tab, `{"words":{"first_lift":["DECAF","ABBOT"]}}`)
+  tab = open_with(on_first_lift("BANAL CABAL BANAL FACED CABAL"))
+  save_elsewhere(tab, on_first_lift("DECAF ABBOT"))
   expect tab.is_visible("ABBOT wasted the most: 22.") and tab.is_visible("Retry from ABBOT")
-  save_elsewhere(tab, `{"words":{"first_lift":[]}}`)
+  save_elsewhere(tab, on_first_lift(""))
   expect tab.count(css(".verdict")) == 0 and figures(tab) == "0 51 11"
 }

@@ -2,6 +2,7 @@
 // where atlas.tests runs native code.
 import test_tabs { BrowserTab, css, open_blank_tab, wait }
 import ./helpers { choose, figures, levels, logged, play }
+import ./save_helpers { progress_key }
 
 with test_tabs
 
@@ -56,6 +57,6 @@ test "a day's words stay with their date, and the next day begins afresh" {
   expect levels(tab) == "MSTOVEZ" and figures(tab) == "8 36 20"
   choose(tab, "Daily, 2027-03-01")
   expect levels(tab) == "DHEDGEX" and logged(tab).is_empty()
-  saved = tab.stored(:unsent, "alphabet-canal-locks") else ""
+  saved = tab.stored(:unsent, progress_key) else ""
   expect saved.contains(`"2027-02-28":["STOVE"]`)
 }

@@ -1,9 +1,10 @@
 // Dropping a word from the logbook. The first canal's par is 11, and its reservoir holds 51.
 import test_tabs { css, open_tab, wait }
 import ./helpers {
-  barge_is_at, bests, draft, drop_button, expect_rows_fit, figures, levels, logged, open_with, play,
-  remark, stars, wasted,
+  barge_is_at, bests, draft, drop_button, expect_rows_fit, figures, levels, logged, play, remark,
+  stars, wasted,
 }
+import ./save_helpers { Saved, on_first_lift, open_with }
 
 with test_tabs
 
@@ -55,7 +56,7 @@ test "a finish that's been made cheaper counts for stars, the best and the copie
 
 test "a drop can refloat a stranded barge" {
   set_time_limit(120s)
-  tab = open_with(`{"current":"high_peaks"}`)
+  tab = open_with(Saved { current: "high_peaks" })
   for word in ["beets", "decks"] { play(tab, word) }
   expect tab.texts(css(".drawn")) == ["13", "2"] and figures(tab) == "15 20 23 36"
   expect remark(tab).starts_with("Stranded!") and barge_is_at(tab, 350, 380)
@@ -68,7 +69,7 @@ test "a drop can refloat a stranded barge" {
 
 test "a drop shows in another tab, outlasts a reload, and isn't brought back by Undo" {
   set_time_limit(120s)
-  tab = open_with(`{"current":"otter_holt"}`)
+  tab = open_with(Saved { current: "otter_holt" })
   other = open_tab("/")
   tab.click("Reckoning")
   for word in ["power", "begin", "beans"] { play(tab, word) }
@@ -88,7 +89,7 @@ test "a drop shows in another tab, outlasts a reload, and isn't brought back by 
 
 test "a drop while the barge is sailing leaves it where it was bound" {
   set_time_limit(120s)
-  tab = open_with(`{"current":"high_peaks"}`)
+  tab = open_with(Saved { current: "high_peaks" })
   for word in ["teams", "decks"] { play(tab, word) }
   tab.type("Next word", "beefs")
   tab.click("Set levels")
@@ -102,7 +103,7 @@ test "a drop while the barge is sailing leaves it where it was bound" {
 
 test "a word that only put the levels back goes too, and a reload keeps the rest" {
   set_time_limit(120s)
-  tab = open_with(`{"words":{"first_lift":["DECAF","BEACH","DECAF","CABAL"]}}`)
+  tab = open_with(on_first_lift("DECAF BEACH DECAF CABAL"))
   tab.click(drop_button(2))
   expect logged(tab) == ["DECAF", "CABAL"] and tab.is_visible("A perfect passage!")
   tab.reload()
@@ -111,9 +112,11 @@ test "a word that only put the levels back goes too, and a reload keeps the rest
 
 test "the next row shows what it now raises, and a finish that's still dearer keeps the best" {
   set_time_limit(120s)
-  tab = open_with(
-    `{"words":{"first_lift":["BARGE","DECAF","ABBOT"]},"bests":{"first_lift":{"spent":15,"stars":3}}}`
-  )
+  tab = open_with(Saved {
+    words: [("first_lift", "BARGE DECAF ABBOT")],
+    bests: [("first_lift", 15, 3)],
+  })
+
   expect tab.texts(css(".drawn")) == ["10", "7", "28"]
   tab.click("Drop")
   expect tab.texts(css(".drawn")) == ["5", "28"] and figures(tab) == "33 18 11 33"
@@ -122,9 +125,12 @@ test "the next row shows what it now raises, and a finish that's still dearer ke
 
 test "a double click drops once, on a phone, from a save that's older than Drop" {
   set_time_limit(120s)
-  tab = open_with(
-    `{"current":"otter_holt","words":{"otter_holt":["OUTER","OTHER","BEGIN"]},"bests":{"otter_holt":{"spent":22,"stars":2}}}`
-  )
+  tab = open_with(Saved {
+    current: "otter_holt",
+    words: [("otter_holt", "OUTER OTHER BEGIN")],
+    bests: [("otter_holt", 22, 2)],
+  })
+
   tab.resize(375, 667)
   expect figures(tab) == "5 37 10"
   expect_rows_fit(tab, has_wastes: false)
@@ -139,10 +145,8 @@ test "a double click drops once, whatever has come under the pointer" {
   set_time_limit(120s)
   (width, height) = each((375, 667), (1280, 800))
   has_arrived = each(false, true)
-  last = if has_arrived { `"CABAL"` } else { `"CEDED"` }
-  tab = open_with(
-    `{"words":{"first_lift":[` + `"FACED","FADED",`.repeat(12) + `"FACED",` + last + "]}}"
-  )
+  last = if has_arrived { "CABAL" } else { "CEDED" }
+  tab = open_with(on_first_lift("FACED FADED ".repeat(12) + "FACED {last}"))
   tab.resize(width, height)
   for number in [20, 14, 12, 10, 8, 6, 4, 2] {
     before = logged(tab)
@@ -156,7 +160,7 @@ test "a double click drops once, whatever has come under the pointer" {
 
 test "on a phone, a drop far down the logbook brings the word back into sight" {
   set_time_limit(120s)
-  tab = open_with(`{"words":{"first_lift":[` + `"FACED","FADED",`.repeat(6) + `"CEDED"]}}`)
+  tab = open_with(on_first_lift("FACED FADED ".repeat(6) + "CEDED"))
   tab.resize(375, 667)
   tab.hover(drop_button(13))
   expect tab.bounding_box("Next word").y < 0.0

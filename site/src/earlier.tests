@@ -2,7 +2,8 @@
 import random
 import test_tabs { BrowserTab, css, open_tab, wait }
 import time
-import ./helpers { barge_is_at, choose, figures, levels, logged, open_with, play, stars }
+import ./helpers { barge_is_at, choose, figures, levels, logged, play, stars }
+import ./save_helpers { Saved, open_with }
 
 with test_tabs
 
@@ -10,7 +11,7 @@ fn earlier(tab: BrowserTab) -> List<Text> { tab.texts(css(".earlier .choice b"))
 
 test "an earlier day's voyage is listed, resumed, finished and scored" {
   set_time_limit(120s)
-  tab = open_with(`{"current":"first_lift","words":{"2027-01-07":["MEDIC"]}}`)
+  tab = open_with(Saved { current: "first_lift", words: [("2027-01-07", "MEDIC")] })
   tab.click("Canals")
   expect tab.is_visible("Earlier days") and earlier(tab) == ["Daily, 2027-01-07"]
   expect stars(tab, ".earlier") == "0 of 3 stars" and tab.count(css(".best")) == 0
@@ -24,13 +25,13 @@ test "an earlier day's voyage is listed, resumed, finished and scored" {
 }
 
 // What a save may have for one day.
-table Trace   | words: Str? | best: Str? {
+table Trace   | words: Str? | best: (Int, Int)? {
   unopened    | none        | none
-  opened      | `[]`        | none
-  begun       | `["ADDED"]` | none
-  tried_again | `[]`        | `{"spent":40,"stars":1}`
-  begun_again | `["ADDED"]` | `{"spent":30,"stars":2}`
-  best_alone  | none        | `{"spent":20,"stars":3}`
+  opened      | ""          | none
+  begun       | "ADDED"     | none
+  tried_again | ""          | (40, 1)
+  begun_again | "ADDED"     | (30, 2)
+  best_alone  | none        | (20, 3)
 }
 
 // These are newest first. The first is tomorrow, as after a flight west, and the second is today.
@@ -38,10 +39,12 @@ const dates: List<Text> = [
   "2027-03-02", "2027-03-01", "2027-02-28", "2027-02-09", "2027-01-31", "2026-12-31", "2025-10-01",
 ]
 
-fn save_of(days: [(Text, Trace)]) -> Text {
-  words = days.filter_map(((id, trace)) => "\"{id}\":{try trace.words}").join(",")
-  bests = days.filter_map(((id, trace)) => "\"{id}\":{try trace.best}").join(",")
-  "\{\"current\":\"first_lift\",\"words\":\{{words}},\"bests\":\{{bests}}}"
+fn save_of(days: [(Text, Trace)]) -> Saved {
+  Saved {
+    current: "first_lift",
+    words: days.filter_map(((id, trace)) => (id, Text(try trace.words))),
+    bests: days.filter_map(((id, trace)) => trace.best.map(((spent, count)) => (id, spent, count))),
+  }
 }
 
 // Each date gets each kind of trace in turn, and they're saved in no particular order.
@@ -78,7 +81,7 @@ test "every daily up to today that has a saved word or a best can be opened, and
 
 test "a day that was finished and tried again is listed with its best, above an older one" {
   set_time_limit(120s)
-  tab = open_with(`{"current":"2027-01-08","words":{"2027-01-07":["MEDIC"]}}`)
+  tab = open_with(Saved { current: "2027-01-08", words: [("2027-01-07", "MEDIC")] })
   for word in ["eagle", "cadge", "caber"] { play(tab, word) }
   tab.click("Try again")
   choose(tab, "First Lift")
@@ -93,7 +96,7 @@ test "a day that was finished and tried again is listed with its best, above an 
 
 test "a day with no best leaves the list on Restart, and returns with its voyage on Undo" {
   set_time_limit(120s)
-  tab = open_with(`{"current":"2027-01-07","words":{"2027-01-07":["MEDIC"]}}`)
+  tab = open_with(Saved { current: "2027-01-07", words: [("2027-01-07", "MEDIC")] })
   tab.click("Canals")
   expect earlier(tab) == ["Daily, 2027-01-07"]
   tab.click("Close")
@@ -110,7 +113,7 @@ test "a day with no best leaves the list on Restart, and returns with its voyage
 test "today's daily becomes an earlier day at midnight, but only if it was played" {
   set_time_limit(120s)
   is_played = each(true, false)
-  tab = open_with("\{}")
+  tab = open_with(Saved {})
   choose(tab, "Daily, 2027-03-01")
   if is_played { play(tab, "added") }
   tab.click("Canals")

@@ -50,8 +50,10 @@ pub live is_moored = @voyage.has_arrived() and not @shown_barge.is_moving
 
 // The barge on the screen never gets ahead of the real one, and always catches up.
 tested claim @shown_barge.place <= @voyage.barge()
+
 tested claim @shown_barge.is_moving
   or (@shown_barge.place == @voyage.barge() and not @shown_barge.is_filling)
+
 tested claim if @voyage.has_arrived() { @draft.is_empty() }
 
 pub fn set_draft(text: Str) {

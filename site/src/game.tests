@@ -2,9 +2,10 @@
 import random
 import test_tabs { BrowserTab, css, open_tab }
 import ./helpers {
-  back_button, bests, choose, drop_button, figures, is_warned, levels, logged, open_with, play,
-  save_elsewhere, struck_out, style, wasted,
+  back_button, bests, choose, drop_button, figures, is_warned, levels, logged, play, struck_out,
+  style, wasted,
 }
+import ./save_helpers { Saved, open_with, save_elsewhere }
 
 with test_tabs
 
@@ -254,7 +255,7 @@ test "whichever row is dropped, both tabs agree with the model" {
     (Site.otter, "otter_holt", "BEGIN CABAL BEGIN"),
   )
   model = Model { site, words: texts.words().list().map(text => Text(text)) }
-  save = `{"current":"` + id + `","words":{"` + id + `":["` + model.words.join(`","`) + `"]}}`
+  save = Saved { current: id, words: [(id, texts)] }
   tabs = [open_with(save), open_tab("/")]
   expect model.idle_rows().size >= 2
   for number in model.idle_rows() {

@@ -1,6 +1,7 @@
 // Going back from a row of the logbook. The first canal's par is 11, and its reservoir holds 51.
 import test_tabs { css, open_tab, wait }
-import ./helpers { back_button, barge_is_at, draft, figures, levels, logged, open_with, play }
+import ./helpers { back_button, barge_is_at, draft, figures, levels, logged, play }
+import ./save_helpers { on_first_lift, open_with }
 
 with test_tabs
 
@@ -9,7 +10,7 @@ type Means = click | tap | enter | space
 test "Go back takes back its row and the later ones, by mouse, touch or keyboard" {
   set_time_limit(120s)
   means = each(Means.all)
-  tab = open_with(`{"words":{"first_lift":["BANAL","CABAL","BANAL","FACED"]}}`)
+  tab = open_with(on_first_lift("BANAL CABAL BANAL FACED"))
   tab.type("Next word", "ab")
   match means {
     :click => tab.click(back_button(3))
@@ -29,7 +30,7 @@ test "Go back takes back its row and the later ones, by mouse, touch or keyboard
 }
 
 test "pressing elsewhere in a row does nothing" {
-  tab = open_with(`{"words":{"first_lift":["DECAF"]}}`)
+  tab = open_with(on_first_lift("DECAF"))
   tab.click("Reckoning")
   for part in ["li", ".letters", ".stop", ".drawn", ".waste"] { tab.click(css(".route {part}")) }
   expect logged(tab) == ["DECAF"]
@@ -60,7 +61,7 @@ test "going back from the summit keeps the best, and a cheapest route can't be g
 
 test "a double click goes back once, though an earlier row has come under the pointer" {
   set_time_limit(120s)
-  tab = open_with(`{"words":{"first_lift":[` + `"FACED","FADED",`.repeat(10) + `"FACED"]}}`)
+  tab = open_with(on_first_lift("FACED FADED ".repeat(10) + "FACED"))
   tab.resize(1280, 800)
   tab.double_click(back_button(19))
   expect logged(tab).size == 18

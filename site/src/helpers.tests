@@ -1,22 +1,5 @@
-import test_tabs { BrowserTab, css, open_blank_tab, role, wait }
-
-// Saves these words and bests, as another tab would. The page's clock starts on 1 March 2027.
-pub fn save_elsewhere(tab: BrowserTab, progress: Str, day: Str = "2027-03-02") {
-  tab.store(
-    :unsent,
-    "alphabet-canal-locks",
-    `{"progress":` + progress + `,"at":"` + day + `T00:00:00Z"}`,
-  )
-}
-
-// Opens the page in a browser that already has this saved. It goes where earlier versions saved,
-// since a test can't reach `:unsent` before the page has opened.
-pub fn open_with(save: Str) -> BrowserTab {
-  tab = open_blank_tab()
-  tab.store(:local, "alphabet-canal-locks", save)
-  tab.visit("/")
-  tab
-}
+// Steps on the page, and ways to read it back.
+import test_tabs { BrowserTab, css, role, wait }
 
 // Enters a word, and waits for the barge to stop.
 pub fn play(tab: BrowserTab, word: Str) {

@@ -2,8 +2,9 @@
 import test_tabs { BrowserTab, css, open_tab, wait }
 import ./helpers {
   back_button, barge_is_at, choose, draft, drop_button, expect_rows_fit, figures, levels, logged,
-  open_with, play, remark, save_elsewhere, struck_out, wasted,
+  play, remark, struck_out, wasted,
 }
+import ./save_helpers { Saved, on_first_lift, open_with, save_elsewhere }
 
 with test_tabs
 
@@ -54,7 +55,7 @@ test "a player is told when the water that's left can't finish the voyage" {
 test "a word that would strand the barge is warned of, and can still be played" {
   set_time_limit(120s)
   is_switched_on = each(false, true)
-  tab = open_with(`{"current":"high_peaks"}`)
+  tab = open_with(Saved { current: "high_peaks" })
   if is_switched_on { tab.click("Reckoning") }
   for (word, tone, text) in [
     ("cable", "good", "CABLE draws 2, and takes the barge to chamber 1."),
@@ -121,7 +122,7 @@ test "twelve words' wastes fit their rows, with the newest in sight, and fit a p
 test "a row with wide figures fits too" {
   set_time_limit(120s)
   (width, height) = each((320, 568), (375, 667), (1280, 800))
-  tab = open_with(`{"words":{"first_lift":["DECAF","DROVE"]}}`)
+  tab = open_with(on_first_lift("DECAF DROVE"))
   tab.resize(width, height)
   expect tab.texts(css(".drawn")) == ["5", "46"] and wasted(tab) == "no waste, wastes 47"
   expect_rows_fit(tab)
@@ -130,7 +131,7 @@ test "a row with wide figures fits too" {
 test "Drop fits beside wide figures, well away from Go back, and makes no row taller" {
   set_time_limit(120s)
   (width, height) = each((320, 568), (360, 700), (375, 667), (1280, 800))
-  tab = open_with(`{"words":{"first_lift":[` + `"BANAL","CANAL",`.repeat(3) + `"CANDY","DECAF"]}}`)
+  tab = open_with(on_first_lift("BANAL CANAL ".repeat(3) + "CANDY DECAF"))
   tab.resize(width, height)
   tab.click("Reckoning")
   expect wasted(tab).ends_with("wastes 11, wastes 5")
@@ -145,9 +146,9 @@ test "Drop fits beside wide figures, well away from Go back, and makes no row ta
 }
 
 // Two canals, each with these 29 words and then `last`. They cost little, and finish neither.
-fn long_save(last: Str) -> Text {
-  words = "[" + `"FACED","FADED",`.repeat(14) + `"FACED",` + last + "]"
-  `{"current":"first_lift","words":{"first_lift":` + words + `,"otter_holt":` + words + "}}"
+fn long_save(last: Str) -> Saved {
+  words = "FACED FADED ".repeat(14) + "FACED {last}"
+  Saved { current: "first_lift", words: [("first_lift", words), ("otter_holt", words)] }
 }
 
 fn page_top(tab: BrowserTab) -> F64 { tab.bounding_box(css("main")).y }
@@ -173,7 +174,7 @@ table Change    | words: Int {
 test "however far back it was scrolled, each change shows the newest word, and the page stays still" {
   set_time_limit(300s)
   (width, height) = each((1000, 450), (1280, 800), (1920, 1080))
-  tab = open_with(long_save(`"FADED"`))
+  tab = open_with(long_save("FADED"))
   tab.resize(width, height)
   for change in Change.all {
     tab.scroll_by(css(".words"), 0.0, -2000.0)
@@ -187,9 +188,9 @@ test "however far back it was scrolled, each change shows the newest word, and t
       :undo => tab.click("Undo")
       :go_back => tab.click(back_button(31))
       :drop => tab.click(drop_button(29))
-      :word_there => save_elsewhere(tab, long_save(`"FADED","FACED"`))
-      :undo_there => save_elsewhere(tab, long_save(`"FADED"`))
-      :swapped_there => save_elsewhere(tab, long_save(`"CEDED"`))
+      :word_there => save_elsewhere(tab, long_save("FADED FACED"))
+      :undo_there => save_elsewhere(tab, long_save("FADED"))
+      :swapped_there => save_elsewhere(tab, long_save("CEDED"))
       :canal => choose(tab, "Otter Holt")
       :canal_back => choose(tab, "First Lift")
       :reload => tab.reload()
@@ -210,7 +211,7 @@ test "however far back it was scrolled, each change shows the newest word, and t
 
 test "a fresh voyage's orders are shown from their top, even after a long logbook" {
   set_time_limit(120s)
-  tab = open_with(long_save(`"FADED"`))
+  tab = open_with(long_save("FADED"))
   tab.resize(1000, 450)
   tab.click("Restart")
   frame = tab.bounding_box(css(".words"))
@@ -221,7 +222,7 @@ test "a fresh voyage's orders are shown from their top, even after a long logboo
 
 test "on a phone, where a long logbook is part of the page, it doesn't pull the page down" {
   set_time_limit(120s)
-  tab = open_with(long_save(`"FADED"`))
+  tab = open_with(long_save("FADED"))
   tab.resize(360, 700)
   tab.reload()
   expect page_top(tab) == 0.0

@@ -1,5 +1,6 @@
 import test_tabs { css, open_tab, role, wait }
-import ./helpers { choose, draft, figures, levels, logged, play, save_elsewhere, stars }
+import ./helpers { choose, draft, figures, levels, logged, play, stars }
+import ./save_helpers { Saved, save_elsewhere, progress_key }
 
 with test_tabs
 
@@ -84,24 +85,25 @@ test "a save that doesn't change this canal's words leaves its voyage and its dr
   tab = open_tab("/")
   play(tab, "decaf")
   tab.type("Next word", "cab")
-  save_elsewhere(
-    tab,
-    `{"current":"otter_holt","words":{"first_lift":["DECAF"],"otter_holt":["BEGIN"]}}`,
-  )
+  save_elsewhere(tab, Saved {
+    current: "otter_holt",
+    words: [("first_lift", "DECAF"), ("otter_holt", "BEGIN")],
+  })
+
   expect logged(tab) == ["DECAF"] and draft(tab) == "CAB"
   others: List<Text?> = ["not json", none]
   for saved in others {
-    tab.store(:unsent, "alphabet-canal-locks", saved)
+    tab.store(:unsent, progress_key, saved)
     expect logged(tab) == ["DECAF"] and draft(tab) == "CAB"
   }
 }
 
 test "saved words that break the rules are dropped, and damaged saves start afresh" {
   tab = open_tab("/")
-  save_elsewhere(tab, `{"current":"gone","words":{"first_lift":["decaf","lllll","cabal"]}}`)
+  save_elsewhere(tab, Saved { current: "gone", words: [("first_lift", "decaf lllll cabal")] })
   tab.reload()
   expect logged(tab) == ["DECAF"]
-  tab.store(:unsent, "alphabet-canal-locks", "not json")
+  tab.store(:unsent, progress_key, "not json")
   tab.reload()
   expect levels(tab) == "JCANALR"
 }

@@ -1,8 +1,9 @@
 // Undo after Restart or Try again. The first canal's par is 11, and its reservoir holds 51.
 import test_tabs { BrowserTab, css, open_tab, wait }
 import ./helpers {
-  back_button, barge_is_at, bests, choose, draft, figures, logged, open_with, play, remark, stars,
+  back_button, barge_is_at, bests, choose, draft, figures, logged, play, remark, stars,
 }
+import ./save_helpers { on_first_lift, open_with, progress_key }
 
 with test_tabs
 
@@ -79,7 +80,7 @@ test "when two tabs restart in turn, only the later voyage can be brought back" 
 }
 
 fn open_restarted() -> BrowserTab {
-  tab = open_with(`{"words":{"first_lift":["CAMEL","DECAF"]}}`)
+  tab = open_with(on_first_lift("CAMEL DECAF"))
   tab.click("Restart")
   tab
 }
@@ -138,7 +139,7 @@ test "only a word on that canal, a choice of canal or a reload ends it, and what
       // A tab that wakes finds only the newest save, in which the word has been taken back.
       there.close()
       woken_to = played_and_undone_in_another_browser()
-      tab.store(:unsent, "alphabet-canal-locks", woken_to)
+      tab.store(:unsent, progress_key, woken_to)
     }
   }
 
@@ -152,11 +153,11 @@ fn played_and_undone_in_another_browser() -> Text? {
   tab = open_tab("/", browser: "another")
   play(tab, "faced")
   tab.click("Undo")
-  tab.stored(:unsent, "alphabet-canal-locks")
+  tab.stored(:unsent, progress_key)
 }
 
 test "Undo brings it back even if the restart couldn't be saved" {
-  tab = open_with(`{"words":{"first_lift":["CAMEL","DECAF"]}}`)
+  tab = open_with(on_first_lift("CAMEL DECAF"))
   tab.set_storage_full(true)
   tab.click("Restart")
   tab.click("Dismiss")

@@ -7,17 +7,18 @@ import ./lexicon
 import ./word { Level }
 
 const rota_start: time.DayNumber = time.Date { year: 2027, month: 2, day: 1 }.day_number()
-const rota_size = 1300  // Only 1,345 different canals can be drawn.
+const rota_size = 1300   // Only 1,345 different canals can be drawn.
 const year_length = 365  // A canal isn't set again for this many days.
 
 // What a daily canal is drawn from. To change any of these would give the dates other canals.
-const lowest_river = 3  // D
-const highest_river = 14  // O
-const lowest_summit = 18  // S
+const lowest_river = 3     // D
+const highest_river = 14   // O
+const lowest_summit = 18   // S
 const highest_summit = 25  // Z
 const least_posted = 2
 const most_posted = 3
 const least_lift = 8
+
 const daily_words: List<Text> = [
   "alder", "barge", "beech", "brook", "cargo", "chalk", "cloud", "crags", "ducks", "ferry", "frost",
   "hedge", "heron", "hills", "locks", "marsh", "moors", "otter", "ridge", "river", "ropes", "stone",

@@ -1,7 +1,8 @@
 // Saves that fail, come late or are old. The first canal's par is 11, and its reservoir holds 51.
 import test_tabs { css, open_tab }
-import ./helpers {
-  bests, choose, drop_button, figures, is_warned, logged, open_with, play, save_elsewhere, stars,
+import ./helpers { bests, choose, drop_button, figures, is_warned, logged, play, stars }
+import ./save_helpers {
+  Saved, on_first_lift, open_with, save_elsewhere, progress_key, reckoning_key,
 }
 
 with test_tabs
@@ -17,12 +18,12 @@ test "a save has just this text, but for its time, and the page opens from it" {
   for word in ["decaf", "cabal"] { play(tab, word) }
   choose(tab, "Otter Holt")
   play(tab, "power")
-  written = tab.stored(:unsent, "alphabet-canal-locks") else ""
+  written = tab.stored(:unsent, progress_key) else ""
   save = json.try_decode<Save>(written) else panic("the save can't be read")
   expect written == text.replace(at, "{save.at}")
 
   other = open_tab("/", browser: "another")
-  other.store(:unsent, "alphabet-canal-locks", text, is_heard: false)
+  other.store(:unsent, progress_key, text, is_heard: false)
   other.reload()
   expect other.is_visible("Otter Holt") and figures(other) == "4 38 10"
   expect bests(other) == ["best 11"]
@@ -135,20 +136,24 @@ test "there's one notice for the switch and the words, and it can be dismissed o
 
 test "a save that can't be read is set aside before it's replaced" {
   tab = open_tab("/")
-  tab.store(:unsent, "alphabet-canal-locks", "not json")
+  tab.store(:unsent, progress_key, "not json")
   play(tab, "decaf")
-  expect tab.stored(:unsent, "alphabet-canal-locks.unread") == "not json"
+  expect tab.stored(:unsent, "{progress_key}.unread") == "not json"
 }
 
-const older_save = `{"current":"otter_holt","words":{"otter_holt":["POWER"],"first_lift":["DECAF","CABAL"]},"bests":{"first_lift":{"spent":11,"stars":3}}}`
+const otter_holt_begun = Saved {
+  current: "otter_holt",
+  words: [("otter_holt", "POWER"), ("first_lift", "DECAF CABAL")],
+  bests: [("first_lift", 11, 3)],
+}
 
 test "an older save keeps its canal, words, best and switch, and what's undone stays undone" {
   set_time_limit(120s)
-  tab = open_with(older_save)
-  tab.store(:local, "alphabet-canal-locks-reckoning", "true")
+  tab = open_with(otter_holt_begun)
+  tab.store(:local, reckoning_key, "true")
   tab.reload()
   expect logged(tab) == ["POWER"] and figures(tab) == "4 38 10 14"
-  expect tab.stored(:unsent, "alphabet-canal-locks") is none
+  expect tab.stored(:unsent, progress_key) is none
   tab.click("Canals")
   expect tab.texts(css(".tally, .best")) == ["3 of 36 stars", "best 11"]
   tab.click("Close")
@@ -161,7 +166,7 @@ test "an older save keeps its canal, words, best and switch, and what's undone s
 
 test "an older save is kept while there's no room for a new one" {
   set_time_limit(120s)
-  tab = open_with(older_save)
+  tab = open_with(otter_holt_begun)
   tab.set_storage_full(true)
   play(tab, "begin")
   expect is_warned(tab) and logged(tab) == ["POWER", "BEGIN"]
@@ -172,7 +177,7 @@ test "an older save is kept while there's no room for a new one" {
 test "a best is kept from an older page that's still open" {
   tab = open_tab("/")
   play(tab, "camel")
-  tab.store(:local, "alphabet-canal-locks", older_save)
+  tab.store(:local, progress_key, otter_holt_begun.text())
   expect logged(tab) == ["CAMEL"] and bests(tab) == ["best 11"]
 }
 
@@ -180,20 +185,20 @@ test "a best is kept from an older page that's still open" {
 test "a save from before the page opened brings its canal back, but another tab's doesn't" {
   (day, title) = each(("2027-02-28", "Otter Holt"), ("2027-03-02", "First Lift"))
   tab = open_tab("/")
-  save_elsewhere(tab, older_save, day: day)
+  save_elsewhere(tab, otter_holt_begun, day: day)
   expect tab.texts(css(".briefing h2")) == [title]
 }
 
 test "nor does it take a player from the canal that they've begun on" {
   tab = open_tab("/")
   play(tab, "camel")
-  save_elsewhere(tab, older_save, day: "2027-02-28")
+  save_elsewhere(tab, otter_holt_begun, day: "2027-02-28")
   expect tab.texts(css(".briefing h2")) == ["First Lift"]
 }
 
 test "nor from a canal on which the page has taken up another tab's words" {
   tab = open_tab("/")
-  save_elsewhere(tab, `{"words":{"first_lift":["CAMEL"]}}`)
-  save_elsewhere(tab, older_save, day: "2027-02-28")
+  save_elsewhere(tab, on_first_lift("CAMEL"))
+  save_elsewhere(tab, otter_holt_begun, day: "2027-02-28")
   expect tab.texts(css(".briefing h2")) == ["First Lift"] and logged(tab) == ["DECAF", "CABAL"]
 }

@@ -1,8 +1,10 @@
 // When the reckoning shows. The first canal's par is 11, and its limits are 21, 31 and 51.
 import test_tabs { css, open_tab, role }
 import ./helpers {
-  back_button, barge_is_at, choose, draft, figures, logged, open_with, play, stars, struck_out,
-  wasted,
+  back_button, barge_is_at, choose, draft, figures, logged, play, stars, struck_out, wasted,
+}
+import ./save_helpers {
+  Saved, on_first_lift, open_with, open_with_text, progress_key, reckoning_key,
 }
 
 with test_tabs
@@ -29,13 +31,13 @@ test "the switch shows the reckoning, for every canal and tab, and outlasts a re
 }
 
 test "a limit that the forecast only meets isn't struck out" {
-  tab = open_with(`{"words":{"first_lift":["FACED","BEACH"]}}`)
+  tab = open_with(on_first_lift("FACED BEACH"))
   tab.click("Reckoning")
   expect figures(tab).ends_with(" 21") and struck_out(tab).is_empty()
 }
 
 test "it shows from the moment of arrival with the switch off, but not in a cheapest route" {
-  tab = open_with(`{"words":{"first_lift":["DECAF"]}}`)
+  tab = open_with(on_first_lift("DECAF"))
   tab.type("Next word", "abbot")
   expect figures(tab) == "5 46 11" and wasted(tab) == ""
   tab.click("Set levels")
@@ -69,11 +71,15 @@ test "going back in one tab changes the reckoning in another" {
   }
 }
 
-const old_save = `{"current":"first_lift","words":{"2027-01-07":["MEDIC","CEDED","ABBEY"],"first_lift":["HEDGE"]},"bests":{"2027-01-07":{"spent":29,"stars":3}}}`
+const two_voyages_and_a_best = Saved {
+  current: "first_lift",
+  words: [("2027-01-07", "MEDIC CEDED ABBEY"), ("first_lift", "HEDGE")],
+  bests: [("2027-01-07", 29, 3)],
+}
 
 test "a save from before the reckoning keeps its voyages and its best, with the switch off" {
   set_time_limit(120s)
-  tab = open_with(old_save)
+  tab = open_with(two_voyages_and_a_best)
   expect logged(tab) == ["HEDGE"] and not tab.is_checked("Reckoning") and wasted(tab) == ""
   choose(tab, "Daily, 2027-01-07")
   expect wasted(tab) == "no waste, no waste, no waste"
@@ -84,19 +90,19 @@ test "a save from before the reckoning keeps its voyages and its best, with the 
 }
 
 test "the switch leaves the save as it was, even one that can't be read" {
-  save = each(old_save, "not json")
-  tab = open_with(save)
+  save = each(two_voyages_and_a_best.text(), "not json")
+  tab = open_with_text(save)
   for is_on in [true, false] {
     tab.click("Reckoning")
     expect tab.is_checked("Reckoning") == is_on
-    expect tab.stored(:local, "alphabet-canal-locks") == save
-    expect tab.stored(:unsent, "alphabet-canal-locks") is none
+    expect tab.stored(:local, progress_key) == save
+    expect tab.stored(:unsent, progress_key) is none
   }
 }
 
 test "a damaged setting counts as off, and costs no voyage" {
-  tab = open_with(old_save)
-  tab.store(:local, "alphabet-canal-locks-reckoning", "maybe")
+  tab = open_with(two_voyages_and_a_best)
+  tab.store(:local, reckoning_key, "maybe")
   tab.reload()
   expect not tab.is_checked("Reckoning") and logged(tab) == ["HEDGE"]
 }
@@ -106,7 +112,7 @@ type Means = click | tap | space
 test "however the switch is used, the page stays still, and Enter then plays the word" {
   set_time_limit(120s)
   means = each(Means.all)
-  tab = open_with(`{"words":{"first_lift":["BANAL","CABAL","ABACK","BEACH","ADAGE","ADDED"]}}`)
+  tab = open_with(on_first_lift("BANAL CABAL ABACK BEACH ADAGE ADDED"))
   tab.resize(375, 667)
   tab.type("Next word", "faced")
   tab.scroll_by(css("main"), 0.0, 2000.0)
