@@ -107,9 +107,7 @@ test "over par, the verdict names the worst word, and a retry from it can finish
   tab.click("Retry from HEDGE")
   expect levels(tab) == "GOTTERY" and logged(tab).is_empty() and figures(tab) == "0 42 10"
   expect tab.is_focused("Next word")
-  tab.click("Canals")
-  expect tab.texts(css(".best")) == ["best 22"]
-  tab.click("Close")
+  expect bests(tab) == ["best 22"]
 
   for word in ["begin", "befit"] { play(tab, word) }
   expect figures(tab) == "10 32 10 10" and wasted(tab) == "no waste, no waste"
@@ -140,8 +138,7 @@ test "of two words that wasted as much, the retry is from the earlier" {
   expect logged(tab) == ["FACED"] and figures(tab) == "7 44 11" and barge_is_at(tab, 770, 390)
   play(tab, "cabal")
   expect wasted(tab) == "wastes 4, no waste" and stars(tab, ".award") == "3 of 3 stars"
-  tab.click("Canals")
-  expect tab.texts(css(".best")) == ["best 15"]
+  expect bests(tab) == ["best 15"]
 }
 
 test "a word that was played twice is retried from the row where it wasted the most" {

@@ -120,13 +120,6 @@ fn canals_on(first: time.DayNumber, last: time.DayNumber) -> List<Canal> {
   List.filled_by(last - first + 1, i => daily(time.Date.from_day_number(first + i)).canal)
 }
 
-test "days that used to repeat a recent canal have one of their own" {
-  (earlier, later) =
-    each(("2027-01-07", "2027-02-04"), ("2027-07-25", "2027-07-29"), ("2027-12-03", "2027-12-08"))
-
-  expect daily(date(later)).canal != daily(date(earlier)).canal
-}
-
 test "from February 2027, each date differs from each of the 365 before it" {
   (first, last) = each(("2027-02-01", "2045-12-31"), ("9999-01-01", "9999-12-31"))
   canals = canals_on(date(first).day_number() - 365, date(last).day_number())

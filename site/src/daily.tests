@@ -1,7 +1,7 @@
 // The page's clock starts just after 09:00 UTC on 1 March 2027. These run the page's JavaScript,
 // where atlas.tests runs native code.
 import test_tabs { BrowserTab, css, open_blank_tab, wait }
-import ./helpers { choose, figures, levels, logged, play }
+import ./helpers { choose, figures, levels, logged, play, read_in_canals }
 import ./save_helpers { progress_key }
 
 with test_tabs
@@ -13,12 +13,7 @@ fn open_in(zone: Str) -> BrowserTab {
   tab
 }
 
-fn offered(tab: BrowserTab) -> Text {
-  tab.click("Canals")
-  title = tab.texts(css(".today b")).join("")
-  tab.click("Close")
-  title
-}
+fn offered(tab: BrowserTab) -> Text { read_in_canals(tab, ".today b").join("") }
 
 test "the daily canal changes at the device's midnight, without a reload" {
   set_time_limit(120s)

@@ -1,14 +1,12 @@
 // Dropping a word from the logbook. The first canal's par is 11, and its reservoir holds 51.
 import test_tabs { css, open_tab, wait }
 import ./helpers {
-  barge_is_at, bests, draft, drop_button, expect_rows_fit, figures, levels, logged, play, remark,
-  stars, wasted,
+  Means, barge_is_at, bests, draft, drop_button, expect_rows_fit, figures, levels, logged, play,
+  remark, stars, wasted,
 }
 import ./save_helpers { Saved, on_first_lift, open_with }
 
 with test_tabs
-
-type Means = click | tap | enter | space
 
 test "Drop takes out just its word, by mouse, touch or keyboard, and typing goes straight on" {
   set_time_limit(120s)
@@ -123,7 +121,7 @@ test "the next row shows what it now raises, and a finish that's still dearer ke
   expect tab.texts(css(".route li:nth-child(1) .up")) == ["D", "E"] and bests(tab) == ["best 15"]
 }
 
-test "a double click drops once, on a phone, from a save that's older than Drop" {
+test "on a phone, a double click drops once, and the saved best is kept" {
   set_time_limit(120s)
   tab = open_with(Saved {
     current: "otter_holt",

@@ -2,7 +2,7 @@
 import random
 import test_tabs { BrowserTab, css, open_tab, wait }
 import time
-import ./helpers { barge_is_at, choose, figures, levels, logged, play, stars }
+import ./helpers { barge_is_at, bests, choose, figures, levels, logged, play, stars, tally }
 import ./save_helpers { Saved, open_with }
 
 with test_tabs
@@ -12,16 +12,17 @@ fn earlier(tab: BrowserTab) -> List<Text> { tab.texts(css(".earlier .choice b"))
 test "an earlier day's voyage is listed, resumed, finished and scored" {
   set_time_limit(120s)
   tab = open_with(Saved { current: "first_lift", words: [("2027-01-07", "MEDIC")] })
+  expect bests(tab).is_empty()
   tab.click("Canals")
   expect tab.is_visible("Earlier days") and earlier(tab) == ["Daily, 2027-01-07"]
-  expect stars(tab, ".earlier") == "0 of 3 stars" and tab.count(css(".best")) == 0
+  expect stars(tab, ".earlier") == "0 of 3 stars"
   tab.click("Daily, 2027-01-07")
   expect logged(tab) == ["MEDIC"] and figures(tab) == "7 46 29" and barge_is_at(tab, 210, 300)
   for word in ["ceded", "abbey"] { play(tab, word) }
   expect tab.is_visible("A perfect passage!") and figures(tab) == "29 24 29 29"
+  expect bests(tab) == ["best 29"] and tally(tab) == "0 of 36 stars"
   tab.click("Canals")
-  expect stars(tab, ".earlier") == "3 of 3 stars" and tab.texts(css(".best")) == ["best 29"]
-  expect tab.is_visible("0 of 36 stars")
+  expect stars(tab, ".earlier") == "3 of 3 stars"
 }
 
 // What a save may have for one day.
@@ -85,11 +86,11 @@ test "a day that was finished and tried again is listed with its best, above an 
   for word in ["eagle", "cadge", "caber"] { play(tab, word) }
   tab.click("Try again")
   choose(tab, "First Lift")
+  expect bests(tab) == ["best 13"]
   tab.click("Canals")
   expect earlier(tab) == ["Daily, 2027-01-08", "Daily, 2027-01-07"]
   expect tab.texts(css(".earlier .terms")) == ["H up to U, gates ≤3", "O up to W, gates ≤2"]
   expect stars(tab, "[aria-label='Daily, 2027-01-08']") == "3 of 3 stars"
-  expect tab.texts(css(".best")) == ["best 13"]
   tab.click("Daily, 2027-01-08")
   expect levels(tab) == "HMARSHU" and logged(tab).is_empty() and tab.is_focused("Next word")
 }

@@ -1,11 +1,11 @@
 // Going back from a row of the logbook. The first canal's par is 11, and its reservoir holds 51.
 import test_tabs { css, open_tab, wait }
-import ./helpers { back_button, barge_is_at, draft, figures, levels, logged, play }
+import ./helpers {
+  Means, back_button, barge_is_at, bests, draft, figures, levels, logged, play, tally,
+}
 import ./save_helpers { on_first_lift, open_with }
 
 with test_tabs
-
-type Means = click | tap | enter | space
 
 test "Go back takes back its row and the later ones, by mouse, touch or keyboard" {
   set_time_limit(120s)
@@ -55,8 +55,7 @@ test "going back from the summit keeps the best, and a cheapest route can't be g
   expect tab.count(css(".cheapest li")) == 2 and tab.count(css(".cheapest button")) == 0
   tab.click(back_button(2))
   expect logged(tab) == ["DECAF"] and figures(tab) == "5 46 11" and tab.is_focused("Next word")
-  tab.click("Canals")
-  expect tab.texts(css(".best")) == ["best 33"] and tab.is_visible("1 of 36 stars")
+  expect bests(tab) == ["best 33"] and tally(tab) == "1 of 36 stars"
 }
 
 test "a double click goes back once, though an earlier row has come under the pointer" {

@@ -1,6 +1,9 @@
 // Steps on the page, and ways to read it back.
 import test_tabs { BrowserTab, css, role, wait }
 
+// The ways to press a control.
+pub type Means = click | tap | enter | space
+
 // Enters a word, and waits for the barge to stop.
 pub fn play(tab: BrowserTab, word: Str) {
   tab.type("Next word", word)
@@ -67,9 +70,16 @@ pub fn choose(tab: BrowserTab, title: Str) {
   tab.click(title)
 }
 
-pub fn bests(tab: BrowserTab) -> List<Text> {
+// The bests in Canals, in the order of its cards, such as "best 11".
+pub fn bests(tab: BrowserTab) -> List<Text> { read_in_canals(tab, ".best") }
+
+// The count of stars in Canals, such as "3 of 36 stars".
+pub fn tally(tab: BrowserTab) -> Text { read_in_canals(tab, ".tally").join("") }
+
+// Opens Canals, reads it, and closes it again.
+pub fn read_in_canals(tab: BrowserTab, selector: Str) -> List<Text> {
   tab.click("Canals")
-  shown = tab.texts(css(".best"))
+  shown = tab.texts(css(selector))
   tab.click("Close")
   shown
 }

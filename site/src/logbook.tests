@@ -137,7 +137,7 @@ test "Drop fits beside wide figures, well away from Go back, and makes no row ta
   expect wasted(tab).ends_with("wastes 11, wastes 5")
   expect_rows_fit(tab)
 
-  // Rows were just under 56 high before they had Drop.
+  // A row with no Drop is just under 56 high.
   expect tab.bounding_boxes(css(".words li")).all(row => row.height < 56.0)
   drop = tab.bounding_box(drop_button(7))
   back = tab.bounding_box(back_button(7))

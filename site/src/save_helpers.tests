@@ -15,6 +15,13 @@ pub data Saved {
 
 pub fn on_first_lift(words: Str) -> Saved { Saved { words: [("first_lift", words)] } }
 
+// Otter Holt is open with one word, and First Lift has been finished on par.
+pub const otter_holt_begun = Saved {
+  current: "otter_holt",
+  words: [("otter_holt", "POWER"), ("first_lift", "DECAF CABAL")],
+  bests: [("first_lift", 11, 3)],
+}
+
 // A part that's empty is left out.
 pub fn Saved.text(self) -> Text {
   words = @words.map(((id, texts)) => (id, "[{texts.words().list().map(quoted).join(",")}]"))

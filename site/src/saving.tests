@@ -1,11 +1,37 @@
-// Saves that fail, come late or are old. The first canal's par is 11, and its reservoir holds 51.
-import test_tabs { css, open_tab }
-import ./helpers { bests, choose, drop_button, figures, is_warned, logged, play, stars }
+// What's saved, and saves that fail, are damaged or come from earlier versions. The first canal's
+// par is 11, and its reservoir holds 51.
+import test_tabs { css, open_tab, role }
+import ./helpers {
+  bests, choose, drop_button, figures, is_warned, levels, logged, play, stars, tally,
+}
 import ./save_helpers {
-  Saved, on_first_lift, open_with, save_elsewhere, progress_key, reckoning_key,
+  Saved, open_with, otter_holt_begun, progress_key, reckoning_key, save_elsewhere,
 }
 
 with test_tabs
+
+test "a reload resumes the voyage, without the words that were undone" {
+  tab = open_tab("/")
+  choose(tab, "Heron Stairs")
+  for word in ["melon", "felon", "begin"] { play(tab, word) }
+  tab.click("Undo")
+  tab.reload()
+  expect logged(tab) == ["MELON", "FELON"] and figures(tab) == "5 32 17"
+}
+
+test "only a finished voyage sets a best, and a worse one doesn't replace it" {
+  set_time_limit(120s)
+  tab = open_tab("/")
+  for route in [["decaf", "abbot"], ["field", "faced", "cabal"], ["decaf", "abbot"]] {
+    for word in route { play(tab, word) }
+    tab.click("Try again")
+  }
+
+  play(tab, "decaf")
+  expect bests(tab) == ["best 30"] and tally(tab) == "2 of 36 stars"
+  tab.click("Canals")
+  expect stars(tab, "[aria-current=true]") == "2 of 3 stars"
+}
 
 // Players already have saves in this form.
 test "a save has just this text, but for its time, and the page opens from it" {
@@ -27,6 +53,18 @@ test "a save has just this text, but for its time, and the page opens from it" {
   other.reload()
   expect other.is_visible("Otter Holt") and figures(other) == "4 38 10"
   expect bests(other) == ["best 11"]
+}
+
+test "a best that couldn't be saved is reported, and is saved once there's room" {
+  set_time_limit(120s)
+  tab = open_tab("/")
+  tab.set_storage_full(true)
+  for word in ["decaf", "cabal"] { play(tab, word) }
+  expect tab.has_text(role(:alert), "couldn't be saved") and tab.is_visible("A perfect passage!")
+  tab.set_storage_full(false)
+  tab.click("Next canal")
+  tab.reload()
+  expect bests(tab) == ["best 11"]
 }
 
 test "once there's room, the next move is saved, and so is what another tab saved meanwhile" {
@@ -134,6 +172,16 @@ test "there's one notice for the switch and the words, and it can be dismissed o
   expect not is_warned(tab) and tab.is_visible("Choose a canal")
 }
 
+test "saved words that break the rules are dropped, and damaged saves start afresh" {
+  tab = open_tab("/")
+  save_elsewhere(tab, Saved { current: "gone", words: [("first_lift", "decaf lllll cabal")] })
+  tab.reload()
+  expect logged(tab) == ["DECAF"]
+  tab.store(:unsent, progress_key, "not json")
+  tab.reload()
+  expect levels(tab) == "JCANALR"
+}
+
 test "a save that can't be read is set aside before it's replaced" {
   tab = open_tab("/")
   tab.store(:unsent, progress_key, "not json")
@@ -141,22 +189,14 @@ test "a save that can't be read is set aside before it's replaced" {
   expect tab.stored(:unsent, "{progress_key}.unread") == "not json"
 }
 
-const otter_holt_begun = Saved {
-  current: "otter_holt",
-  words: [("otter_holt", "POWER"), ("first_lift", "DECAF CABAL")],
-  bests: [("first_lift", 11, 3)],
-}
-
-test "an older save keeps its canal, words, best and switch, and what's undone stays undone" {
+test "an earlier version's canal, words, best and switch are kept, and what's undone stays undone" {
   set_time_limit(120s)
   tab = open_with(otter_holt_begun)
   tab.store(:local, reckoning_key, "true")
   tab.reload()
   expect logged(tab) == ["POWER"] and figures(tab) == "4 38 10 14"
   expect tab.stored(:unsent, progress_key) is none
-  tab.click("Canals")
-  expect tab.texts(css(".tally, .best")) == ["3 of 36 stars", "best 11"]
-  tab.click("Close")
+  expect tally(tab) == "3 of 36 stars" and bests(tab) == ["best 11"]
   tab.click("Undo")
   tab.reload()
   expect tab.is_visible("Otter Holt") and logged(tab).is_empty() and bests(tab) == ["best 11"]
@@ -164,7 +204,7 @@ test "an older save keeps its canal, words, best and switch, and what's undone s
   expect logged(tab) == ["DECAF", "CABAL"]
 }
 
-test "an older save is kept while there's no room for a new one" {
+test "an earlier version's save is kept while there's no room for a new one" {
   set_time_limit(120s)
   tab = open_with(otter_holt_begun)
   tab.set_storage_full(true)
@@ -174,31 +214,9 @@ test "an older save is kept while there's no room for a new one" {
   expect logged(tab) == ["POWER"] and bests(tab) == ["best 11"]
 }
 
-test "a best is kept from an older page that's still open" {
+test "a best is kept from a tab that still runs an earlier version" {
   tab = open_tab("/")
   play(tab, "camel")
   tab.store(:local, progress_key, otter_holt_begun.text())
   expect logged(tab) == ["CAMEL"] and bests(tab) == ["best 11"]
-}
-
-// test/killed.py has the real thing.
-test "a save from before the page opened brings its canal back, but another tab's doesn't" {
-  (day, title) = each(("2027-02-28", "Otter Holt"), ("2027-03-02", "First Lift"))
-  tab = open_tab("/")
-  save_elsewhere(tab, otter_holt_begun, day: day)
-  expect tab.texts(css(".briefing h2")) == [title]
-}
-
-test "nor does it take a player from the canal that they've begun on" {
-  tab = open_tab("/")
-  play(tab, "camel")
-  save_elsewhere(tab, otter_holt_begun, day: "2027-02-28")
-  expect tab.texts(css(".briefing h2")) == ["First Lift"]
-}
-
-test "nor from a canal on which the page has taken up another tab's words" {
-  tab = open_tab("/")
-  save_elsewhere(tab, on_first_lift("CAMEL"))
-  save_elsewhere(tab, otter_holt_begun, day: "2027-02-28")
-  expect tab.texts(css(".briefing h2")) == ["First Lift"] and logged(tab) == ["DECAF", "CABAL"]
 }

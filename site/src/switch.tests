@@ -1,7 +1,8 @@
 // When the reckoning shows. The first canal's par is 11, and its limits are 21, 31 and 51.
 import test_tabs { css, open_tab, role }
 import ./helpers {
-  back_button, barge_is_at, choose, draft, figures, logged, play, stars, struck_out, wasted,
+  Means, back_button, barge_is_at, bests, choose, draft, figures, logged, play, stars, struck_out,
+  wasted,
 }
 import ./save_helpers {
   Saved, on_first_lift, open_with, open_with_text, progress_key, reckoning_key,
@@ -77,7 +78,7 @@ const two_voyages_and_a_best = Saved {
   bests: [("2027-01-07", 29, 3)],
 }
 
-test "a save from before the reckoning keeps its voyages and its best, with the switch off" {
+test "a save with no setting keeps its voyages and its best, with the switch off" {
   set_time_limit(120s)
   tab = open_with(two_voyages_and_a_best)
   expect logged(tab) == ["HEDGE"] and not tab.is_checked("Reckoning") and wasted(tab) == ""
@@ -85,8 +86,9 @@ test "a save from before the reckoning keeps its voyages and its best, with the 
   expect wasted(tab) == "no waste, no waste, no waste"
   tab.click(back_button(2))
   expect logged(tab) == ["MEDIC"] and figures(tab) == "7 46 29"
+  expect bests(tab) == ["best 29"]
   tab.click("Canals")
-  expect tab.texts(css(".best")) == ["best 29"] and stars(tab, ".earlier") == "3 of 3 stars"
+  expect stars(tab, ".earlier") == "3 of 3 stars"
 }
 
 test "the switch leaves the save as it was, even one that can't be read" {
@@ -107,11 +109,9 @@ test "a damaged setting counts as off, and costs no voyage" {
   expect not tab.is_checked("Reckoning") and logged(tab) == ["HEDGE"]
 }
 
-type Means = click | tap | space
-
 test "however the switch is used, the page stays still, and Enter then plays the word" {
   set_time_limit(120s)
-  means = each(Means.all)
+  means = each(Means.click, Means.tap, Means.space)  // Enter doesn't work a switch.
   tab = open_with(on_first_lift("BANAL CABAL ABACK BEACH ADAGE ADDED"))
   tab.resize(375, 667)
   tab.type("Next word", "faced")
@@ -121,7 +121,7 @@ test "however the switch is used, the page stays still, and Enter then plays the
   match means {
     :click => tab.click(css(".switch"))
     :tap => tab.tap("Reckoning")
-    :space => tab.press_in("Reckoning", "space")
+    :enter | :space => tab.press_in("Reckoning", means.name)
   }
 
   expect tab.is_checked("Reckoning") and tab.is_focused("Next word")
